@@ -1,0 +1,77 @@
+// How an umbrella comes down: drifting if it opened, and tumbling if it struck something. Each
+// function returns a pose for every tick, from the one that it's given to the one where it rests.
+import ./geometry { Block, Pose, Vector }
+import ./ground { is_clear }
+import ./launch { Launch, gravity, ticks_per_second }
+import ./shape
+
+const fall_speed = 200.0
+
+// The air takes about this long to soak up the speed and the tilt that an umbrella opened with.
+const braking_seconds = 0.2
+const settling_seconds = 0.55
+
+// Spin leaves a lasting lean, which can tip a canopy into the rain.
+const lean_per_spin = 0.3
+const steepest_lean = 24.0
+
+pub fn drift(opened: Pose, launch: Launch, width: F64, wind: F64, blocks: [Block]) -> List<Pose> {
+  claim result.size > 0
+
+  lean = (launch.spin * lean_per_spin).clamp(-steepest_lean, steepest_lean)
+  var poses: List<Pose> = [opened], pose = opened
+  loop {
+    seconds = F64(poses.size) / ticks_per_second
+    step = drift_velocity(seconds, launch.velocity.x, wind) / ticks_per_second
+    blown = Pose { hub: pose.hub + step, tilt: swaying_tilt(seconds, opened.tilt, lean, width) }
+    slid = Pose { ..pose, hub: pose.hub + Vector { y: step.y } }
+    if has_room(blown, width, blocks) {
+      pose = blown
+    } else if has_room(slid, width, blocks) {
+      // It's been blown against the side of something, and slides down it.
+      pose = slid
+    } else {
+      return poses
+    }
+
+    poses.push(pose)
+  }
+}
+
+fn drift_velocity(seconds: F64, opening_speed: F64, wind: F64) -> Vector {
+  momentum = (-seconds / braking_seconds).exp()
+  Vector { x: opening_speed * momentum + wind * (1.0 - momentum), y: fall_speed * (momentum - 1.0) }
+}
+
+// It swings like a pendulum about its lean, and a smaller one swings faster.
+fn swaying_tilt(seconds: F64, opening_tilt: F64, lean: F64, width: F64) -> F64 {
+  phase = seconds * 40.0 / width.sqrt()
+  righting = (opening_tilt - lean) * (-seconds / settling_seconds).exp() * phase.cos()
+  lean + righting + 9.0 * (-seconds / 4.0).exp() * phase.sin()
+}
+
+// Only the shaft meets things, since the cloth folds round a post.
+fn has_room(pose: Pose, width: F64, blocks: [Block]) -> Bool {
+  is_clear(pose.hub, pose.place(shape.handle_offset(width)), blocks)
+}
+
+// It bounces back from what it hit, and turns over as it falls until it's lying flat.
+pub fn tumble(struck: Pose, launch: Launch, blocks: [Block]) -> List<Pose> {
+  claim result.size > 0
+
+  flat = if struck.tilt < 0.0 { -90.0 } else { 90.0 }
+  var poses: List<Pose> = [struck], pose = struck
+  var velocity = Vector { x: launch.velocity.x * -0.15 }
+  loop {
+    velocity.y -= gravity / ticks_per_second
+    hub = pose.hub + velocity / ticks_per_second
+    if not is_clear(pose.hub, hub, blocks) {
+      if velocity.x == 0.0 { return poses }
+      velocity.x = 0.0
+      continue
+    }
+
+    pose = Pose { hub, tilt: pose.tilt + (flat - pose.tilt) * 0.07 }
+    poses.push(pose)
+  }
+}

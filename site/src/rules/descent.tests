@@ -1,0 +1,40 @@
+const start = Pose { hub: Vector { x: 500.0, y: 460.0 } }
+const still = Launch { from: Vector {}, velocity: Vector {} }
+
+fn rest(poses: [Pose]) -> Pose { poses.last() else panic("there are no poses") }
+
+fn handle(poses: [Pose]) -> Vector { rest(poses).place(shape.handle_offset(100.0)) }
+
+test "in still air it comes straight down, and stands on its handle" {
+  poses = drift(start, still, 100.0, 0.0, [])
+  expect rest(poses).hub.x == 500.0
+  expect 0.0 < handle(poses).y < 4.0
+}
+
+test "the wind carries it for as long as it falls" {
+  // It falls 400 cm at 200 a second, so a wind of half that speed moves it by 200.
+  expect rest(drift(start, still, 100.0, 100.0, [])).hub.x.is_near(700.0, 3.0)
+  expect rest(drift(start, still, 100.0, -100.0, [])).hub.x.is_near(300.0, 3.0)
+}
+
+test "it perches on a barrow" {
+  poses = drift(start, still, 100.0, 0.0, [Block { left: 445.0, right: 555.0, top: 75.0 }])
+  expect 75.0 < handle(poses).y < 79.0
+}
+
+test "blown against a post, it slides down to the ground on the near side" {
+  poses = drift(start, still, 100.0, 100.0, [Block { left: 600.0, right: 616.0, top: 500.0 }])
+  expect 585.0 < rest(poses).hub.x < 600.0
+  expect handle(poses).y < 4.0
+}
+
+test "spin leaves it leaning the same way" {
+  expect rest(drift(start, Launch { ..still, spin: 60.0 }, 100.0, 0.0, [])).tilt > 10.0
+  expect rest(drift(start, Launch { ..still, spin: -60.0 }, 100.0, 0.0, [])).tilt < -10.0
+}
+
+test "a struck one bounces back, and ends up lying on the ground" {
+  lying = rest(tumble(start, Launch { ..still, velocity: Vector { x: 400.0 } }, []))
+  expect lying.hub.x < 500.0 and lying.hub.y < 13.0
+  expect lying.tilt.is_near(90.0, 2.0)
+}
