@@ -25,9 +25,9 @@ pub fn drift(opened: Pose, launch: Launch, width: F64, wind: F64, blocks: [Block
     step = drift_velocity(seconds, launch.velocity.x, wind) / ticks_per_second
     blown = Pose { hub: pose.hub + step, tilt: swaying_tilt(seconds, opened.tilt, lean, width) }
     slid = Pose { ..pose, hub: pose.hub + Vector { y: step.y } }
-    if has_room(blown, width, blocks) {
+    if can_move(pose, blown, width, blocks) {
       pose = blown
-    } else if has_room(slid, width, blocks) {
+    } else if can_move(pose, slid, width, blocks) {
       // It's been blown against the side of something, and slides down it.
       pose = slid
     } else {
@@ -51,8 +51,11 @@ fn swaying_tilt(seconds: F64, opening_tilt: F64, lean: F64, width: F64) -> F64 {
 }
 
 // Only the shaft meets things, since the cloth folds round a post.
-fn has_room(pose: Pose, width: F64, blocks: [Block]) -> Bool {
-  is_clear(pose.hub, pose.place(shape.handle_offset(width)), blocks)
+fn can_move(from: Pose, to: Pose, width: F64, blocks: [Block]) -> Bool {
+  handle = shape.handle_offset(width)
+  is_clear(to.hub, to.place(handle), blocks)
+    and is_clear(from.hub, to.hub, blocks)
+    and is_clear(from.place(handle), to.place(handle), blocks)
 }
 
 // It bounces back from what it hit, and turns over as it falls until it's lying flat.

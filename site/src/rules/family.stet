@@ -1,0 +1,78 @@
+// All the umbrellas that come of one throw.
+import ./geometry { Block }
+import ./ground { Generations, Site }
+import ./launch { reaches_top }
+import ./throw { Throw }
+import ./umbrella { Birth, Side, Umbrella, fling }
+
+spec fn child_count(members: [Umbrella], parent: Int) -> Int {
+  members.count(member => member.birth is some(birth) and birth.parent == parent)
+}
+
+spec fn children_due(member: Umbrella, generations: Int) -> Int {
+  if member.climb.opens and member.generation < generations { 2 } else { 0 }
+}
+
+// The thrown umbrella is first, and each of the others was released by an earlier one as it opened.
+spec fn has_its_place(members: [Umbrella], at: Int) -> Bool {
+  member = members[at]
+  birth = member.birth else return at == 0 and member.generation == 1
+  birth.parent < at
+    and members[birth.parent].climb.opens
+    and member.generation == members[birth.parent].generation + 1
+}
+
+pub type Family { pub readonly members: List<Umbrella>, pub readonly generations: Generations }
+  claim @members.size > 0
+  claim every at, member in @members {
+    child_count(@members, at) == children_due(member, @generations)
+  }
+  claim every at in 0..@members.size { has_its_place(@members, at) }
+  claim every member in @members { 1 <= member.generation <= @generations }
+
+pub fn Family.new(site: Site, throw: Throw) -> Family {
+  claim result.generations == site.generations
+  claim every member in result.members {
+    member.climb.opens == reaches_top(member.launch, site.blocks())
+  }
+
+  blocks = site.blocks()
+  var members: List<Umbrella> = [Umbrella(1, none, throw.launch(), site.wind, blocks)]
+  var next: Size = 0
+  while next < members.size {
+    invariant next <= members.size
+    invariant every at, member in members {
+      child_count(members, at) == if at < next { children_due(member, site.generations) } else { 0 }
+    }
+
+    invariant every at in 0..members.size { has_its_place(members, at) }
+
+    parent = members[next]
+    if parent.climb.opens and parent.generation < site.generations {
+      left = child_of(parent, next, :left, site.wind, blocks)
+      right = child_of(parent, next, :right, site.wind, blocks)
+      members.push(left)
+      members.push(right)
+    }
+
+    next += 1
+  }
+
+  Family { members, generations: site.generations }
+}
+
+fn child_of(parent: Umbrella, position: Size, side: Side, wind: F64, blocks: [Block]) -> Umbrella {
+  birth = Birth { parent: position, side, tick: parent.fate_tick() }
+  launch = fling(parent.launch, parent.generation, parent.launch.pose_at(parent.climb.ticks), side)
+  Umbrella(parent.generation + 1, birth, launch, wind, blocks)
+}
+
+// How many umbrellas there are if none of them strikes anything.
+pub fn full_size(generations: Generations) -> Int { 2.pow(generations) - 1 }
+
+pub fn Family.open_count_at(self, tick: Int) -> Int {
+  @members.count(member => member.state_at(tick) == :open)
+}
+
+// The tick at which the last of them comes to rest.
+pub fn Family.rest_tick(self) -> Int { @members.map(member => member.rest_tick()).max() else 0 }

@@ -1,0 +1,87 @@
+// One umbrella's whole life, which is worked out as soon as it's launched.
+import ./descent
+import ./geometry { Block, Pose, Vector }
+import ./launch { Climb, Launch, reaches_top }
+import ./shape
+
+// The children leave along ribs that are this far to each side of the shaft.
+const rib_angle = 42.0
+
+// A child is flung at this share of the speed that its parent was launched at.
+const first_fling = 0.62
+const later_fling = 0.72
+
+pub type Side = left | right
+
+// Whose child an umbrella is, by the parent's position in the family.
+pub data Birth { parent: Size, side: Side, tick: Size }
+
+pub type State = packed | furled | open | struck
+
+pub type Umbrella {
+  pub readonly generation: Int,
+  // The thrown umbrella has none.
+  pub readonly birth: Birth?,
+  pub readonly launch: Launch,
+  pub readonly climb: Climb,
+  descent: List<Pose>,
+}
+  claim @descent.size > 0
+
+pub fn Umbrella.new(
+  generation: Int,
+  birth: Birth?,
+  launch: Launch,
+  wind: F64,
+  blocks: [Block],
+) -> Umbrella {
+  claim result.generation == generation and result.birth == birth
+  claim identical(result.launch, launch)
+  claim result.climb.opens == reaches_top(launch, blocks)
+
+  climb = launch.climb(blocks)
+  pose = launch.pose_at(climb.ticks)
+  poses = if climb.opens {
+    descent.drift(pose, launch, shape.width_of(generation), wind, blocks)
+  } else {
+    descent.tumble(pose, launch, blocks)
+  }
+
+  Umbrella { generation, birth, launch, climb, descent: poses }
+}
+
+pub fn Umbrella.width(self) -> F64 { shape.width_of(@generation) }
+
+pub fn Umbrella.launch_tick(self) -> Size { @birth?.tick else 0 }
+
+// The tick at which it opens or strikes something.
+pub fn Umbrella.fate_tick(self) -> Int { Int(@launch_tick()) + @climb.ticks }
+
+pub fn Umbrella.rest_tick(self) -> Int { @fate_tick() + @descent.size - 1 }
+
+pub fn Umbrella.rest_pose(self) -> Pose { @descent[@descent.size - 1] }
+
+pub fn Umbrella.state_at(self, tick: Int) -> State {
+  if tick < @launch_tick() { return :packed }
+  if tick < @fate_tick() { return :furled }
+  if @climb.opens { :open } else { :struck }
+}
+
+// An umbrella that's open stays open, so it can't open twice. One that's struck never opens.
+pub proof fn opens_at_most_once(umbrella: Umbrella, earlier: Int, later: Int) {
+  require earlier <= later
+  claim if umbrella.state_at(earlier) == :open { umbrella.state_at(later) == :open }
+  claim if umbrella.state_at(earlier) == :struck { umbrella.state_at(later) == :struck }
+}
+
+pub fn Umbrella.pose_at(self, tick: Int) -> Pose {
+  if tick < @fate_tick() { return @launch.pose_at(max(0, tick - @launch_tick())) }
+  @descent[min(tick, @rest_tick()) - @fate_tick()]
+}
+
+// How an umbrella that opens in this pose flings the child on one side.
+pub fn fling(parent: Launch, generation: Int, opened: Pose, side: Side) -> Launch {
+  tilt = opened.tilt + if side == :left { -rib_angle } else { rib_angle }
+  speed = parent.velocity.length() * if generation == 1 { first_fling } else { later_fling }
+  Launch { from: opened.hub, velocity: Vector { y: speed }.turned(tilt), tilt, spin: parent.spin }
+}
