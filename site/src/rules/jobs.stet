@@ -1,0 +1,75 @@
+// The eight jobs, and the stars that a throw earns on each.
+import ./cover { Span }
+import ./ground { Prop, Site }
+import ./throw { Throw }
+
+// The goals are the percentages of the path to keep dry for one, two and three stars. They come
+// from a search of the throws, and jobs.tests checks that the foreman's throw earns all three.
+pub table Job | title: Str         | goals: (Int, Int, Int) | foreman_throw: Throw {
+  garden      | "The Garden Path"  | (55, 75, 92)           | throw(53, 77, 25)
+  school      | "The School Run"   | (60, 80, 92)           | throw(43, 76, 0)
+  lamp        | "Mind the Lamp"    | (55, 72, 86)           | throw(47, 83, 25)
+  seaside     | "The Seafront"     | (55, 75, 90)           | throw(60, 97, 0)
+  barrows     | "Barrow Row"       | (60, 82, 94)           | throw(32, 80, -25)
+  detour      | "The Detour"       | (55, 74, 88)           | throw(60, 83, -20)
+  avenue      | "Lamplight Avenue" | (40, 55, 68)           | throw(50, 92, 25)
+  mile        | "The Long Pour"    | (60, 78, 89)           | throw(23, 88, -10)
+}
+
+claim every job: Job { 0 < job.goals.0 < job.goals.1 < job.goals.2 <= 100 }
+
+fn throw(angle: Int, strength: Int, spin: Int) -> Throw { Throw { angle, strength, spin } }
+
+pub table Job.brief(self) -> Str {
+  :garden  => "A short path and a family of seven. A harder throw spreads them wider."
+  :school  => "Fifteen umbrellas now. Two over the same spot are no better than one."
+  :lamp    => "One that hits the lamp won't open, and takes its whole branch with it."
+  :seaside => "A stiff wind off the sea. The higher they open, the further back they blow."
+  :barrows => "The rain is nearly sideways, so shelter falls well to the right of each canopy."
+  :detour  => "Clear the sign, and use spin to turn the children away from the lamp."
+  :avenue  => "Three lamps in a row. You'll lose some of the family, so choose which."
+  :mile    => "Five generations, thirty-one umbrellas, and the longest path of the year."
+}
+
+pub fn Job.site(self) -> Site {
+  (from, to, wind, slant, generations) = match self {
+    :garden => (620, 1270, 0.0, 0.2, 3)
+    :school => (500, 1500, 20.0, 0.3, 4)
+    :lamp => (480, 1430, -15.0, -0.25, 4)
+    :seaside => (450, 1400, -75.0, -0.5, 4)
+    :barrows => (560, 1560, 60.0, 0.75, 4)
+    :detour => (520, 1470, 25.0, 0.3, 4)
+    :avenue => (500, 1500, -30.0, -0.35, 4)
+    :mile => (400, 1650, 35.0, 0.45, 5)
+  }
+
+  var props: List<Prop> = [:truck]
+  props.append(@clutter())
+  Site { path: Span { from, to }, props, wind, slant, generations }
+}
+
+fn Job.clutter(self) -> List<Prop> {
+  match self {
+    :garden => [:post(520.0, 130.0), :barrow(1400.0)]
+    :school => [:barrow(760.0), :post(1130.0, 170.0), :barrow(1380.0)]
+    :lamp => [:lamp(700.0, 520.0), :barrow(1050.0), :post(1480.0, 150.0)]
+    :seaside => [:post(640.0, 240.0), :post(900.0, 280.0), :barrow(1080.0), :post(1260.0, 240.0)]
+    :barrows => [
+      :barrow(640.0), :barrow(860.0), :barrow(1080.0), :barrow(1300.0), :sign(1500.0, 330.0),
+    ]
+    :detour => [:sign(620.0, 400.0), :barrow(880.0), :lamp(1120.0, 640.0), :post(1380.0, 200.0)]
+    :avenue => [:lamp(760.0, 600.0), :barrow(900.0), :lamp(1060.0, 600.0), :lamp(1360.0, 600.0)]
+    :mile => [
+      :barrow(560.0), :post(780.0, 220.0), :sign(1010.0, 360.0), :barrow(1240.0),
+      :lamp(1500.0, 620.0),
+    ]
+  }
+}
+
+pub fn Job.number(self) -> Int { Int(self) + 1 }
+
+pub fn Job.next(self) -> Job? { Job.all.get(Int(self) + 1) }
+
+pub fn Job.goal_list(self) -> List<Int> { [@goals.0, @goals.1, @goals.2] }
+
+pub fn Job.stars_for(self, percent: Int) -> Int { @goal_list().count(goal => percent >= goal) }
