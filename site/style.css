@@ -41,3 +41,10 @@ main {
 .masthead [role=tab][aria-selected=true] { background: var(--foreground); color: var(--background) }
 
 .job { display: grid; grid-template-columns: minmax(0, 1fr); gap: 0.6rem; margin: 0; padding: 0 }
+
+/* Each generation has its own color, wherever it's drawn. */
+.generation-1 { --cloth: #e0392b }
+.generation-2 { --cloth: #f59b14 }
+.generation-3 { --cloth: #12a594 }
+.generation-4 { --cloth: #3568e0 }
+.generation-5 { --cloth: #b044c9 }

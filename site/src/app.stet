@@ -1,5 +1,6 @@
 // Umbrellas All the Way Down: throw one umbrella, and shelter wet concrete with its whole family.
 import widgets/tabs
+import ./controls { Controls }
 import ./job_bar { Briefing, JobTabs }
 import ./scene/stage { Stage }
 
@@ -12,6 +13,7 @@ view Page() {
     <tabs.Panel id="jobs" class="job">
       <Briefing/>
       <Stage/>
+      <Controls/>
     </tabs.Panel>
   </main>
 }

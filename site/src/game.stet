@@ -1,8 +1,69 @@
-// The state of play.
+// The state of play. A throw is worked out in full as it's made, and then played back.
 import ./rules/jobs { Job }
+import ./rules/launch { ticks_per_second }
+import ./rules/outcome { Outcome }
+import ./rules/throw { Throw }
+
+pub type Phase = aiming | flying | scored
+
+const first_aim = Throw { angle: 45, strength: 65, spin: 0 }
 
 pub var job = Job.garden
+pub var aim = first_aim
+pub var phase = Phase.aiming
+
+// The latest throw on this job, and how far its playback has got.
+pub var outcome: Outcome? = none
+pub var tick = 0.0
 
 pub live site = @job.site()
+pub live whole_tick = @tick.floor().to_int_clamped(0, Int.max_value())
+pub live is_playing = @phase == :flying
 
-pub fn choose_job(chosen: Job) { @job = chosen }
+pub fn choose_job(chosen: Job) {
+  if chosen == @job { return }
+  play.stop()
+  @job = chosen
+  @aim = first_aim
+  @phase = :aiming
+  @outcome = none
+}
+
+// A throw that's in the air isn't affected, so the next can be lined up while it lands.
+pub fn set_aim(throw: Throw) {
+  @aim = throw
+  if @phase == :scored { @phase = :aiming }
+}
+
+pub fn throw_or_skip() {
+  if not @is_playing { return play() }
+  play.stop()
+  finish()
+}
+
+action play() {
+  restart if running
+
+  thrown = Outcome(@site, @aim)
+  last_tick = F64(thrown.family.rest_tick())
+  @outcome = thrown
+  @tick = 0.0
+  @phase = :flying
+
+  var last_frame = await Window.next_frame()
+  while @tick < last_tick {
+    now = await Window.next_frame()
+
+    // A hidden tab gets no frames, so a long gap counts as a short one.
+    @tick += min(now - last_frame, 100.0) / 1000.0 * ticks_per_second
+    last_frame = now
+  }
+
+  finish()
+}
+
+fn finish() {
+  thrown = @outcome else return
+  @tick = F64(thrown.family.rest_tick())
+  @phase = :scored
+}

@@ -2,3 +2,18 @@
 import test_tabs { BrowserTab, css }
 
 pub fn choose_job(tab: BrowserTab, number: Int) { tab.click(css("[role=tab]:nth-child({number})")) }
+
+pub fn aim(tab: BrowserTab, angle: Int, strength: Int, spin: Int) {
+  tab.type("Angle", "{angle}")
+  tab.type("Strength", "{strength}")
+  tab.type("Spin", "{spin}")
+}
+
+// Makes a throw, and goes straight to its end.
+pub fn throw_and_skip(tab: BrowserTab, angle: Int, strength: Int, spin: Int) {
+  aim(tab, angle, strength, spin)
+  tab.click("Throw")
+  tab.click("Skip")
+}
+
+pub fn readings(tab: BrowserTab) -> List<Text> { tab.texts(css(".reading")) }

@@ -76,3 +76,13 @@ pub fn Family.open_count_at(self, tick: Int) -> Int {
 
 // The tick at which the last of them comes to rest.
 pub fn Family.rest_tick(self) -> Int { @members.map(member => member.rest_tick()).max() else 0 }
+
+// How high the highest of them is.
+pub fn Family.height_at(self, tick: Int) -> F64 {
+  var height = 0.0
+  for member in @members {
+    if member.state_at(tick) != :packed { height = max(height, member.pose_at(tick).hub.y) }
+  }
+
+  height
+}

@@ -21,3 +21,12 @@ pub fn Throw.launch(self) -> Launch {
   speed = hardest_speed * F64(@strength) / 100.0
   Launch { from: hand, velocity: Vector { y: speed }.turned(tilt), tilt, spin: F64(@spin) }
 }
+
+// The allowed throw that's nearest to these numbers.
+pub fn Throw.nearest(angle: Int, strength: Int, spin: Int) -> Throw {
+  Throw {
+    angle: angle.clamp(10, 85),
+    strength: strength.clamp(20, 100),
+    spin: spin.clamp(-120, 120),
+  }
+}

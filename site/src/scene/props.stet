@@ -1,6 +1,6 @@
 // The things on a site. Each is drawn to fill the blocks that the rules give it.
 import ../rules/cover { Span }
-import ../rules/ground { Prop }
+import ../rules/ground { Prop, hand }
 
 pub view PropPicture(prop: Prop) {
   match prop {
@@ -77,6 +77,25 @@ view Sign(height: F64) {
   />
   <text class="lettering" y="42" font-size="30" fill="#2c3440">"WET"</text>
   <text class="lettering" y="68" font-size="21" fill="#2c3440">"CEMENT"</text>
+}
+
+// She stands on the truck, with her hand where the rules launch the umbrella from.
+pub view Thrower(is_holding: Bool) {
+  <g transform="translate({hand.x - 44.0} -100)" stroke-linecap="round" fill="none">
+    <path d="M-14-5L-4-56M18-5L6-56" stroke="#2b4470" stroke-width="17"/>
+    <path d="M-20-4h14M14-4h16" stroke="#3a2a1e" stroke-width="10"/>
+    <path d="M-10-104L-32-82L-16-64" stroke="#2b4470" stroke-width="12"/>
+    <g class="arm" class.lowered={not is_holding}>
+      <path d="M8-104L32-114L42-136" stroke="#2b4470" stroke-width="12"/>
+      <circle cx="44" cy="-140" r="8" fill="#c98a5e"/>
+    </g>
+    <rect x="-18" y="-114" width="38" height="62" rx="11" fill="#d7e830"/>
+    <path d="M-17-72h36M-17-86h36" stroke="#fdf8ee" stroke-width="5" stroke-linecap="butt"/>
+    <path d="M-12-134q-16 4-14 22" stroke="#3a2a1e" stroke-width="9"/>
+    <circle cx="1" cy="-130" r="16" fill="#c98a5e"/>
+    <circle cx="9" cy="-130" r="2.2" fill="#232932"/>
+    <path d="M-17-136a18 19 0 0 1 36 0h7v4h-43Z" fill="#fdf8ee"/>
+  </g>
 }
 
 // The wet concrete, in its wooden form.

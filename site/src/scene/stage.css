@@ -34,3 +34,5 @@
 }
 
 svg { display: block; width: 100% }
+
+.world { transform-origin: 840px 0; transition: scale 0.25s linear }

@@ -1,0 +1,17 @@
+form {
+  display: grid;
+  grid-template-columns: repeat(3, minmax(0, 1fr)) 9.5rem;
+  align-items: center;
+  gap: 0.4rem 1.6rem;
+  max-width: none;
+}
+
+label { gap: 0; margin: 0 }
+input { width: 100%; margin: 0 }
+.caption { display: flex; justify-content: space-between; font-weight: 600 }
+.reading { color: var(--muted-foreground); font-weight: 400; font-variant-numeric: tabular-nums }
+.throw { width: 100%; height: 3rem; margin: 0; font-size: 1.1rem; font-weight: 700 }
+
+@media (max-width: 44rem) {
+  form { grid-template-columns: minmax(0, 1fr) }
+}

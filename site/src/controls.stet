@@ -1,0 +1,74 @@
+// The sliders that aim a throw, and the button that makes it.
+import icons { Icon }
+import ./game
+import ./rules/throw { Throw }
+
+pub view Controls() {
+  aim = game.aim
+
+  <form on.submit={game.throw_or_skip()}>
+    <Slider
+      label="Angle"
+      reading="{aim.angle}°"
+      low={10}
+      high={85}
+      setting={aim.angle}
+      on.slide={game.set_aim(Throw.nearest(value, aim.strength, aim.spin))}
+    />
+    <Slider
+      label="Strength"
+      reading="{aim.strength}%"
+      low={20}
+      high={100}
+      setting={aim.strength}
+      on.slide={game.set_aim(Throw.nearest(aim.angle, value, aim.spin))}
+    />
+    <Slider
+      label="Spin"
+      reading={spin_reading(aim.spin)}
+      low={-120}
+      high={120}
+      setting={aim.spin}
+      on.slide={game.set_aim(Throw.nearest(aim.angle, aim.strength, value))}
+    />
+    <button
+      id="throw"
+      class="throw"
+      class.primary={not game.is_playing}
+      autofocus
+      on.click={ignore_second_click(event)}
+    >
+      if game.is_playing {
+        <Icon name={icons.fast_forward}/>
+        "Skip"
+      } else {
+        <Icon name={icons.umbrella}/>
+        "Throw"
+      }
+    </button>
+  </form>
+}
+
+// Otherwise a double click would throw, and then skip the whole show.
+fn ignore_second_click(event: PointerEvent) {
+  if event.click_count > 1 { event.prevent_default() }
+}
+
+view Slider(label: Str, reading: Str, low: Int, high: Int, setting: Int, on.slide: Int) {
+  <label>
+    <span class="caption">{label} <span class="reading">{reading}</span></span>
+    <input
+      type="range"
+      aria-label={label}
+      aria-valuetext={reading}
+      min={low}
+      max={high}
+      value={setting}
+      on.input={on.slide(value)}
+    />
+  </label>
+}
+
+fn spin_reading(spin: Int) -> Text {
+  if spin == 0 { "none" } else if spin < 0 { "{-spin}°/s left" } else { "{spin}°/s right" }
+}
