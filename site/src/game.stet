@@ -4,8 +4,9 @@ import ./rules/launch { ticks_per_second }
 import ./rules/outcome { Outcome }
 import ./rules/throw { Throw }
 
-pub type Phase = aiming | flying | scored
+pub type Phase = aiming | flying | raining | scored
 
+const downpour = 2200ms
 const first_aim = Throw { angle: 45, strength: 65, spin: 0 }
 
 pub var job = Job.garden
@@ -18,7 +19,8 @@ pub var tick = 0.0
 
 pub live site = @job.site()
 pub live whole_tick = @tick.floor().to_int_clamped(0, Int.max_value())
-pub live is_playing = @phase == :flying
+pub live is_playing = @phase is :flying | :raining
+pub live is_wet = @phase is :raining | :scored
 
 pub fn choose_job(chosen: Job) {
   if chosen == @job { return }
@@ -59,6 +61,8 @@ action play() {
     last_frame = now
   }
 
+  @phase = :raining
+  await sleep(downpour)
   finish()
 }
 

@@ -17,3 +17,11 @@ pub fn throw_and_skip(tab: BrowserTab, angle: Int, strength: Int, spin: Int) {
 }
 
 pub fn readings(tab: BrowserTab) -> List<Text> { tab.texts(css(".reading")) }
+
+// The value of a whole-number attribute, for each of the elements that a selector matches.
+pub fn numbers(tab: BrowserTab, selector: Str, name: Str) -> List<Int> {
+  List.filled_by(tab.count(css(selector)), i => {
+    text = tab.attribute(css(":nth-child({i + 1} of {selector})"), name) else ""
+    text.to_int() else panic("{name} isn't a whole number")
+  })
+}

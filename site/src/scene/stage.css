@@ -36,3 +36,10 @@
 svg { display: block; width: 100% }
 
 .world { transform-origin: 840px 0; transition: scale 0.25s linear }
+
+.gloom { fill: #27324d; opacity: 0; transition: opacity 0.6s }
+.flying .gloom { opacity: 0.22; transition-duration: 6s }
+.raining .gloom, .scored .gloom { opacity: 0.48 }
+
+/* The last throw stays faintly, to aim the next one by. */
+.aiming .latest { opacity: 0.3 }
