@@ -48,3 +48,9 @@ main {
 .generation-3 { --cloth: #12a594 }
 .generation-4 { --cloth: #3568e0 }
 .generation-5 { --cloth: #b044c9 }
+
+/* On a wide screen the report lies over the sky above the truck, where no umbrella can perch. */
+@media (min-width: 58rem) {
+  .job { position: relative }
+  .verdict { position: absolute; grid-area: 2 / 1 / 3 / 2; top: 0.7rem; left: 0.7rem; width: 17.5rem }
+}

@@ -1,7 +1,9 @@
 // Umbrellas All the Way Down: throw one umbrella, and shelter wet concrete with its whole family.
 import widgets/tabs
 import ./controls { Controls }
+import ./game
 import ./job_bar { Briefing, JobTabs }
+import ./report { Report }
 import ./scene/stage { Stage }
 
 view Page() {
@@ -14,6 +16,11 @@ view Page() {
       <Briefing/>
       <Stage/>
       <Controls/>
+      <div class="verdict" role="status">
+        if game.phase == :scored and game.outcome is some(outcome) {
+          <Report job={game.job} outcome={outcome}/>
+        }
+      </div>
     </tabs.Panel>
   </main>
 }

@@ -2,7 +2,7 @@
 import widgets/tabs
 import ./format
 import ./game
-import ./rules/family
+import ./rules/family { most_umbrellas }
 import ./rules/jobs { Job }
 
 pub view JobTabs() {
@@ -23,7 +23,7 @@ pub view Briefing() {
     <p>{game.job.brief()}</p>
     <ul class="facts">
       <li>"{format.meters(game.site.path.length())} of path"</li>
-      <li>"{family.full_size(game.site.generations)} umbrellas"</li>
+      <li>"{most_umbrellas(game.site.generations)} umbrellas"</li>
       <li>{format.wind(game.site.wind)}</li>
       <li>{format.rain(game.site.slant)}</li>
     </ul>

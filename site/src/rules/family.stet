@@ -68,11 +68,25 @@ fn child_of(parent: Umbrella, position: Size, side: Side, wind: F64, blocks: [Bl
 }
 
 // How many umbrellas there are if none of them strikes anything.
-pub fn full_size(generations: Generations) -> Int { 2.pow(generations) - 1 }
+pub fn most_umbrellas(generations: Generations) -> Int { 2.pow(generations) - 1 }
 
-pub fn Family.open_count_at(self, tick: Int) -> Int {
-  @members.count(member => member.state_at(tick) == :open)
+pub fn Family.full_size(self) -> Int { most_umbrellas(@generations) }
+
+// Each member's place in a chart of the full family. The first is 1, and the children of n are 2n
+// and 2n + 1.
+pub fn Family.seats(self) -> List<Int> {
+  var seats = List<Int>()
+  for member in @members {
+    seats.push(match member.birth {
+      none => 1
+      some(birth) => 2 * seats[birth.parent] + if birth.side == :left { 0 } else { 1 }
+    })
+  }
+
+  seats
 }
+
+pub fn Family.open_count(self) -> Int { @members.count(member => member.climb.opens) }
 
 // The tick at which the last of them comes to rest.
 pub fn Family.rest_tick(self) -> Int { @members.map(member => member.rest_tick()).max() else 0 }

@@ -9,7 +9,7 @@ fn generations_of(family: Family) -> List<Int> { family.members.map(member => me
 test "in an empty field the family doubles until its last generation" {
   family = Family(Site { ..field, generations: 3 }, lob)
   expect generations_of(family) == [1, 2, 2, 3, 3, 3, 3]
-  expect family.open_count_at(family.rest_tick()) == 7
+  expect family.open_count() == 7
   expect Family(Site { ..field, generations: 5 }, lob).members.size == 31
   expect Family(Site { ..field, generations: 1 }, lob).members.size == 1
 }
@@ -25,6 +25,7 @@ test "a child that hits a post loses its branch, and its sibling keeps its own" 
   family = Family(Site { ..field, props: [:post(900.0, 800.0)], generations: 3 }, lob)
   expect family.members.map(member => member.climb.opens) == [true, true, false, true, true]
   expect family.members.filter_map(member => member.birth?.parent) == [0, 0, 1, 1]
+  expect family.seats() == [1, 2, 3, 4, 5]
 }
 
 test "spin turns the ribs, and too much of it flings a child at the ground" {

@@ -1,0 +1,56 @@
+// The card that scores a throw once the rain has done its work.
+import icons { Icon }
+import ./family_tree { FamilyTree }
+import ./format { meters }
+import ./game
+import ./rules/jobs { Job }
+import ./rules/outcome { Outcome }
+import ./stars { Stars }
+
+pub view Report(job: Job, outcome: Outcome) {
+  stars = job.stars_for(outcome.percent())
+  tally = outcome.tally()
+
+  <div class="report">
+    <h3><span class="percent">"{outcome.percent()}% dry"</span> <Stars count={stars}/></h3>
+    <p class="remark">{remark(outcome, stars)}</p>
+    <FamilyTree family={outcome.family}/>
+    <dl>
+      <dt>"{outcome.family.open_count()} of {outcome.family.full_size()} opened, sheltering"</dt>
+      <dd>{meters(tally.cast)}</dd>
+      <dt>"less what missed the path"</dt>
+      <dd>{meters(tally.off_path)}</dd>
+      <dt>"less overlaps"</dt>
+      <dd>{meters(tally.doubled)}</dd>
+      <dt class="total">"Dry, of {meters(outcome.site.path.length())}"</dt>
+      <dd class="total">{meters(outcome.dry_length)}</dd>
+    </dl>
+    <div class="buttons">
+      if stars > 0 and job.next() is some(next) {
+        <button class="small" class.primary={stars == 3} on.click={go_to(next)}>
+          "Next job"
+          <Icon name={icons.arrow_right}/>
+        </button>
+      }
+    </div>
+  </div>
+}
+
+fn go_to(job: Job) {
+  game.choose_job(job)
+  Window.focus("throw")
+}
+
+// The foreman names whichever did the most harm.
+fn remark(outcome: Outcome, stars: Int) -> Text {
+  (family, tally) = (outcome.family, outcome.tally())
+  if family.open_count() == 0 { return "“It has to open first. Try not to hit anything.”" }
+  if outcome.percent() == 100 { return "“Not one drop. I may cry.”" }
+  if stars == 3 { return "“Lovely. Put the kettle on.”" }
+  if family.open_count() * 4 < family.full_size() * 3 {
+    return "“Too many never opened. Mind where you fling them.”"
+  }
+
+  if tally.off_path > tally.doubled { return "“That's a lot of very dry mud. Aim for the path.”" }
+  "“They're huddling. Spread them out more.”"
+}

@@ -1,0 +1,69 @@
+import test_tabs { becomes_true, css, open_tab, role }
+import ./helpers
+
+with test_tabs
+
+test "the report waits for the rain" {
+  tab = open_tab("/")
+  tab.click("Throw")
+  expect becomes_true(15s, () => tab.count(css(".streak")) > 0)
+  expect tab.count(css(".report")) == 0
+  expect becomes_true(3s, () => tab.count(css(".report")) == 1)
+}
+
+fn centimeters(text: Str) -> Int {
+  text.replace(".", "").replace(" m", "").to_int() else panic("{text} isn't a length")
+}
+
+test "the figures add up, and agree with the bar under the path" {
+  tab = open_tab("/")
+  helpers.throw_and_skip(tab, 45, 80, 0)
+  [cast, off_path, doubled, dry] =
+    tab.texts(css(".report dd")).map(centimeters) else panic("there are four")
+
+  // The seven canopies are 854 cm wide in all, and the slant adds a little to each.
+  expect 854 <= cast <= 875
+  expect dry == helpers.numbers(tab, ".saved", "width").sum() and dry == cast - off_path - doubled
+  expect tab.texts(css(".percent")) == ["{dry * 100 / 650}% dry"]
+  expect tab.is_visible("7 of 7 opened, sheltering") and tab.is_visible("Dry, of 6.50 m")
+}
+
+test "a feeble throw's shelter all misses the path, and earns no way on" {
+  tab = open_tab("/")
+  helpers.throw_and_skip(tab, 85, 30, 0)
+  figures = tab.texts(css(".report dd"))
+  expect figures[1] == figures[0] and figures[2..] == ["0.00 m", "0.00 m"]
+  expect tab.attribute(css(".report .stars"), "aria-label") == "0 stars"
+  expect tab.has_text(css(".remark"), "Aim for the path") and not tab.is_visible("Next job")
+}
+
+test "the chart shows a lost child, and the branch that it never released" {
+  tab = open_tab("/")
+  helpers.choose_job(tab, 3)
+  helpers.throw_and_skip(tab, 30, 80, 0)
+  expect tab.is_visible("0 of 15 opened, sheltering") and tab.has_text(css(".remark"), "open first")
+  expect tab.count(css(".lost")) == 1 and tab.count(css(".unborn")) == 14
+
+  // This much spin to the left flings the left child at the ground.
+  helpers.choose_job(tab, 1)
+  helpers.throw_and_skip(tab, 45, 70, -60)
+  expect tab.count(css(".tree [transform='translate(65 19.5)'] .lost")) == 1
+  expect tab.count(css(".tree [transform='translate(32.5 32.5)'] .unborn")) == 1
+  expect tab.count(css(".opened")) == tab.count(css(".member.open"))
+}
+
+test "a fine throw earns three stars, and leads on to the next job" {
+  tab = open_tab("/")
+  helpers.throw_and_skip(tab, 53, 77, 25)
+  expect tab.attribute(css(".report .stars"), "aria-label") == "3 stars"
+  tab.click("Next job")
+  expect tab.is_visible("The School Run") and tab.count(css(".report")) == 0
+  expect tab.is_focused(role(:button, "Throw"))
+}
+
+test "the last job has none after it" {
+  tab = open_tab("/")
+  helpers.choose_job(tab, 8)
+  helpers.throw_and_skip(tab, 23, 88, -10)
+  expect tab.is_visible("31 of 31 opened, sheltering") and not tab.is_visible("Next job")
+}

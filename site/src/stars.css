@@ -1,0 +1,3 @@
+.stars { white-space: nowrap }
+.earned { color: var(--star) }
+.missed { opacity: 0.22 }
