@@ -2,7 +2,7 @@
 import widgets/tabs
 import ./controls { Controls }
 import ./game
-import ./job_bar { Briefing, JobTabs }
+import ./job_bar { Briefing, Goals, JobTabs }
 import ./report { Report }
 import ./scene/stage { Stage }
 
@@ -15,6 +15,7 @@ view Page() {
     <tabs.Panel id="jobs" class="job">
       <Briefing/>
       <Stage/>
+      <Goals/>
       <Controls/>
       <div class="verdict" role="status">
         if game.phase == :scored and game.outcome is some(outcome) {

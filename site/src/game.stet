@@ -1,4 +1,5 @@
 // The state of play. A throw is worked out in full as it's made, and then played back.
+import ./progress
 import ./rules/jobs { Job }
 import ./rules/launch { ticks_per_second }
 import ./rules/outcome { Outcome }
@@ -9,8 +10,8 @@ pub type Phase = aiming | flying | raining | scored
 const downpour = 2200ms
 const first_aim = Throw { angle: 45, strength: 65, spin: 0 }
 
-pub var job = Job.garden
-pub var aim = first_aim
+pub var job = progress.first_job_without_stars()
+pub var aim = starting_aim(@job)
 pub var phase = Phase.aiming
 
 // The latest throw on this job, and how far its playback has got.
@@ -22,11 +23,13 @@ pub live whole_tick = @tick.floor().to_int_clamped(0, Int.max_value())
 pub live is_playing = @phase is :flying | :raining
 pub live is_wet = @phase is :raining | :scored
 
+fn starting_aim(chosen: Job) -> Throw { progress.best_throw(chosen) else first_aim }
+
 pub fn choose_job(chosen: Job) {
   if chosen == @job { return }
   play.stop()
   @job = chosen
-  @aim = first_aim
+  @aim = starting_aim(chosen)
   @phase = :aiming
   @outcome = none
 }
@@ -70,4 +73,5 @@ fn finish() {
   thrown = @outcome else return
   @tick = F64(thrown.family.rest_tick())
   @phase = :scored
+  progress.record(@job, thrown)
 }

@@ -12,3 +12,17 @@ p { flex: 1 1 22rem; margin: 0; color: var(--muted-foreground); font-size: 0.9re
   font-size: 0.78rem;
   white-space: nowrap;
 }
+
+.job-number { font-weight: 700 }
+.job-stars { font-size: 0.62rem }
+
+.goals { display: flex; flex-wrap: wrap; gap: 0 0.7rem; margin: 0; padding: 0; font-size: 0.82rem; list-style: none }
+.goals li { margin: 0; white-space: nowrap }
+.marks { opacity: 0.5 }
+.met .marks { color: var(--star); opacity: 1 }
+.best { font-weight: 700 }
+
+/* On a wide screen the goals lie on the earth under the truck. */
+@media (min-width: 58rem) {
+  .goals { position: absolute; grid-area: 2 / 1 / 3 / 2; bottom: 0.6rem; left: 0.9rem; max-width: 22%; color: #fff6e6 }
+}

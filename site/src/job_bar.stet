@@ -2,8 +2,10 @@
 import widgets/tabs
 import ./format
 import ./game
+import ./progress
 import ./rules/family { most_umbrellas }
 import ./rules/jobs { Job }
+import ./stars { Stars }
 
 pub view JobTabs() {
   <tabs.Tabs
@@ -13,7 +15,10 @@ pub view JobTabs() {
     selected={game.job}
     on.select={game.choose_job(value)}
   >
-    view label(job) { <span class="job-number">"{job.number()}"</span> }
+    view label(job) {
+      <span class="job-number"><span class="sr-only">"Job "</span>"{job.number()}"</span>
+      <span class="job-stars"><Stars count={progress.stars(job)}/></span>
+    }
   </tabs.Tabs>
 }
 
@@ -28,4 +33,17 @@ pub view Briefing() {
       <li>{format.rain(game.site.slant)}</li>
     </ul>
   </div>
+}
+
+pub view Goals() {
+  best = progress.best_percent(game.job)
+
+  <ul class="goals" aria-label="How much to keep dry">
+    for i, goal in game.job.goal_list() key i {
+      <li class.met={(best else 0) >= goal}>
+        <span class="marks">{"★".repeat(i + 1)}</span>" {goal}%"
+      </li>
+    }
+    if best is some(percent) { <li class="best">"Best {percent}%"</li> }
+  </ul>
 }

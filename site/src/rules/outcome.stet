@@ -32,6 +32,12 @@ pub fn Outcome.percent(self) -> Int {
   @dry_length * 100 / @site.path.length()
 }
 
+// Whether this kept more dry than another throw does at the same site. A tie doesn't count.
+pub fn Outcome.beats(self, other: Throw?) -> Bool {
+  rival = other else return true
+  @dry_length > Outcome(@site, rival).dry_length
+}
+
 // All the shelter that was cast, and the two ways in which some of it went to waste.
 pub data Tally { cast: Int, off_path: Int, doubled: Int }
 

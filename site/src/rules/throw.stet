@@ -1,4 +1,5 @@
 // What the player chooses, and how that becomes the first umbrella's launch.
+import json { Json }
 import ./geometry { Vector }
 import ./ground { hand }
 import ./launch { Launch }
@@ -15,6 +16,7 @@ pub type Spin = Int where -120 <= it <= 120
 const hardest_speed = 1150.0
 
 pub data Throw { angle: Angle, strength: Strength, spin: Spin }
+pub Throw is Json
 
 pub fn Throw.launch(self) -> Launch {
   tilt = 90.0 - F64(@angle)

@@ -1,0 +1,57 @@
+import test_tabs { BrowserTab, css, open_tab, wait }
+import ./helpers
+
+with test_tabs
+
+fn tab_stars(tab: BrowserTab, number: Int) -> Text? {
+  tab.attribute(css("[role=tab]:nth-child({number}) .stars"), "aria-label")
+}
+
+test "a better throw replaces the best, and a worse one doesn't" {
+  tab = open_tab("/")
+  expect tab.texts(css(".goals li")) == ["★ 55%", "★★ 75%", "★★★ 92%"]
+  helpers.throw_and_skip(tab, 85, 30, 0)
+  expect tab.texts(css(".best")) == ["Best 0%"] and tab.count(css(".met")) == 0
+  helpers.throw_and_skip(tab, 22, 80, 0)
+  expect tab.texts(css(".best")) == ["Best 88%"] and tab.count(css(".met")) == 2
+  helpers.throw_and_skip(tab, 85, 30, 0)
+  expect tab.texts(css(".best")) == ["Best 88%"]
+  expect tab_stars(tab, 1) == "2 stars" and tab_stars(tab, 2) == "0 stars"
+}
+
+test "after a reload, play goes on from the first job with no stars" {
+  tab = open_tab("/")
+  helpers.throw_and_skip(tab, 53, 77, 25)
+  tab.reload()
+  expect tab.is_visible("The School Run") and tab_stars(tab, 1) == "3 stars"
+  helpers.choose_job(tab, 1)
+  expect helpers.readings(tab) == ["53°", "77%", "25°/s right"]
+}
+
+test "an abandoned throw counts for neither job" {
+  tab = open_tab("/")
+  helpers.aim(tab, 53, 77, 25)
+  tab.click("Throw")
+  wait(1s)
+  helpers.choose_job(tab, 2)
+  wait(15s)
+  expect tab.count(css(".best")) == 0 and tab_stars(tab, 1) == "0 stars"
+}
+
+test "two tabs that throw at once keep the better throw" {
+  (first, second) = (open_tab("/"), open_tab("/"))
+  helpers.aim(first, 22, 80, 0)
+  helpers.aim(second, 85, 30, 0)
+  first.click("Throw")
+  second.click("Throw")
+  first.click("Skip")
+  second.click("Skip")
+  expect first.texts(css(".best")) == ["Best 88%"] and second.texts(css(".best")) == ["Best 88%"]
+}
+
+test "a saved throw that isn't allowed is ignored" {
+  tab = open_tab("/")
+  tab.store(:local, "best-throws", `{"throws":{"garden":{"angle":45,"strength":9000,"spin":0}}}`)
+  tab.reload()
+  expect helpers.readings(tab) == ["45°", "65%", "none"] and tab.count(css(".best")) == 0
+}
