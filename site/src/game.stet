@@ -12,6 +12,7 @@ const first_aim = Throw { angle: 45, strength: 65, spin: 0 }
 
 pub var job = progress.first_job_without_stars()
 pub var aim = starting_aim(@job)
+pub var has_aimed = false
 pub var phase = Phase.aiming
 
 // The latest throw on this job, and how far its playback has got.
@@ -37,6 +38,7 @@ pub fn choose_job(chosen: Job) {
 // A throw that's in the air isn't affected, so the next can be lined up while it lands.
 pub fn set_aim(throw: Throw) {
   @aim = throw
+  @has_aimed = true
   if @phase == :scored { @phase = :aiming }
 }
 

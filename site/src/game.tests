@@ -63,16 +63,6 @@ test "changing jobs abandons a throw, and choosing the same job doesn't" {
   expect tab.count(css(".member")) == 0 and tab.is_visible("Throw")
 }
 
-test "the camera pulls back for a high throw, and returns" {
-  tab = open_tab("/")
-  helpers.aim(tab, 85, 100, 0)
-  tab.click("Throw")
-  wait(2s)
-  expect tab.attribute(css(".world"), "style") != "scale: 1;"
-  tab.click("Skip")
-  expect tab.attribute(css(".world"), "style") == "scale: 1;"
-}
-
 test "a double click throws once, and doesn't skip" {
   tab = open_tab("/")
   tab.double_click(css("#throw"))

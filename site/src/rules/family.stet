@@ -91,11 +91,11 @@ pub fn Family.open_count(self) -> Int { @members.count(member => member.climb.op
 // The tick at which the last of them comes to rest.
 pub fn Family.rest_tick(self) -> Int { @members.map(member => member.rest_tick()).max() else 0 }
 
-// How high the highest of them is.
-pub fn Family.height_at(self, tick: Int) -> F64 {
+// The greatest height that any of them has still to be at, from this tick on.
+pub fn Family.height_from(self, tick: Int) -> F64 {
   var height = 0.0
   for member in @members {
-    if member.state_at(tick) != :packed { height = max(height, member.pose_at(tick).hub.y) }
+    height = max(height, member.pose_at(max(tick, member.fate_tick())).hub.y)
   }
 
   height

@@ -2,7 +2,7 @@
 import json { Json }
 import ./geometry { Vector }
 import ./ground { hand }
-import ./launch { Launch }
+import ./launch { Launch, gravity }
 
 // Degrees above level.
 pub type Angle = Int where 10 <= it <= 85
@@ -31,4 +31,19 @@ pub fn Throw.nearest(angle: Int, strength: Int, spin: Int) -> Throw {
     strength: strength.clamp(20, 100),
     spin: spin.clamp(-120, 120),
   }
+}
+
+// The throw with this spin that opens at the target, or as near to it as one can.
+pub fn Throw.opening_at(target: Vector, spin: Spin) -> Throw {
+  reach = target - hand
+
+  // The top of a parabola is half as high as the point that it set out toward.
+  angle = (2.0 * max(reach.y, 0.0)).atan2(reach.x).to_degrees().round().to_int_clamped(10, 85)
+  (sin, cos) = (F64(angle).to_radians().sin(), F64(angle).to_radians().cos())
+
+  // At one angle the tops all lie on a line, at a distance that goes as the square of the speed.
+  line = Vector { x: sin * cos, y: sin * sin / 2.0 } / gravity
+  squared_speed = max(0.0, reach.x * line.x + reach.y * line.y) / line.length().powi(2)
+  strength = (squared_speed.sqrt() / hardest_speed * 100.0).round().to_int_clamped(20, 100)
+  Throw { angle, strength, spin }
 }

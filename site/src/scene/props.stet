@@ -81,13 +81,13 @@ view Sign(height: F64) {
 
 // She stands on the truck, with her hand where the rules launch the umbrella from.
 pub view Thrower(is_holding: Bool) {
-  <g transform="translate({hand.x - 44.0} -100)" stroke-linecap="round" fill="none">
+  <g transform="translate({hand.x - 64.0} -100)" stroke-linecap="round" fill="none">
     <path d="M-14-5L-4-56M18-5L6-56" stroke="#2b4470" stroke-width="17"/>
     <path d="M-20-4h14M14-4h16" stroke="#3a2a1e" stroke-width="10"/>
     <path d="M-10-104L-32-82L-16-64" stroke="#2b4470" stroke-width="12"/>
     <g class="arm" class.lowered={not is_holding}>
-      <path d="M8-104L32-114L42-136" stroke="#2b4470" stroke-width="12"/>
-      <circle cx="44" cy="-140" r="8" fill="#c98a5e"/>
+      <path d="M8-104L40-110L60-135" stroke="#2b4470" stroke-width="12"/>
+      <circle cx="63" cy="-139" r="8" fill="#c98a5e"/>
     </g>
     <rect x="-18" y="-114" width="38" height="62" rx="11" fill="#d7e830"/>
     <path d="M-17-72h36M-17-86h36" stroke="#fdf8ee" stroke-width="5" stroke-linecap="butt"/>

@@ -33,9 +33,10 @@
   --leaves: #8a9594;
 }
 
-svg { display: block; width: 100% }
+svg { display: block; width: 100%; touch-action: pinch-zoom }
+.aiming svg, .scored svg { cursor: crosshair }
 
-.world { transform-origin: 840px 0; transition: scale 0.25s linear }
+.world { transition: scale 0.5s ease-out }
 
 .gloom { fill: #27324d; opacity: 0; transition: opacity 0.6s }
 .flying .gloom { opacity: 0.22; transition-duration: 6s }

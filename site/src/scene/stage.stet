@@ -1,30 +1,62 @@
-// The picture of the site, in centimeters, with the ground at y = 0.
+// The picture of the site, in which the aim can be dragged.
 import ../game
+import ../rules/throw { Throw }
 import ./backdrop { Backdrop }
+import ./camera
 import ./clouds { Clouds }
 import ./props { Concrete, PropPicture, Thrower, Windsock }
 import ./rainfall { Damage, Rain, Ruler }
+import ./sights { Sights }
 import ./umbrellas { FamilyPicture, UmbrellaPicture }
 
-const left = -60.0
-const top = -790.0
-const width = 1800.0
-const height = 910.0
+// A drag holds the camera still, and remembers the aim to go back to if the browser cancels it.
+data Drag { pointer: Int, zoom: F64, aim_before: Throw }
 
-// The camera pulls back to keep the highest umbrella in the picture.
-live zoom = zoom_to_fit()
+var drag: Drag? = none
 
-fn zoom_to_fit() -> F64 {
-  if game.phase != :flying { return 1.0 }
-  highest = game.outcome?.family.height_at(game.whole_tick) else 0.0
-  min(1.0, -top / (highest + 130.0))
+live zoom = @drag?.zoom else camera.zoom_for(height_to_show())
+
+fn height_to_show() -> F64 {
+  if game.phase != :aiming {
+    return game.outcome?.family.height_from(game.whole_tick) else 0.0
+  }
+
+  first = game.aim.launch()
+  first.pose_at(first.top_tick() else 0).hub.y
+}
+
+fn start_drag(event: PointerEvent) {
+  if event.button != 0 or game.is_playing { return }
+  @drag = Drag { pointer: event.id, zoom: @zoom, aim_before: game.aim }
+  follow_drag(event)
+}
+
+fn follow_drag(event: PointerEvent) {
+  if @drag?.pointer != event.id or game.is_playing { return }
+  target = camera.site_point(event.x, event.y, event.width, @zoom)
+  game.set_aim(Throw.opening_at(target, game.aim.spin))
+}
+
+fn end_drag(event: PointerEvent, is_canceled: Bool) {
+  held = @drag else return
+  if held.pointer != event.id { return }
+  if is_canceled { game.set_aim(held.aim_before) }
+  @drag = none
 }
 
 pub view Stage() {
   <div class="stage sky-{game.job.name} {game.phase.name}">
-    <svg viewBox="{left} {top} {width} {height}" role="img" aria-label="The building site">
+    <svg
+      viewBox="{camera.left} {camera.top} {camera.width} {camera.height}"
+      role="img"
+      aria-label="The building site"
+      on.pointerdown={start_drag(event)}
+      on.pointermove={follow_drag(event)}
+      on.pointerup={end_drag(event, false)}
+      on.pointercancel={end_drag(event, true)}
+    >
       <Clouds key={game.job} slant={game.site.slant} is_overhead={game.phase != :aiming}/>
-      <g class="world" style.scale={@zoom}>
+      <g class="world" style.scale={@zoom} style.transform-origin="{camera.middle}px 0">
         <Backdrop is_seaside={game.job == :seaside}/>
         <rect class="gloom" x="-2000" y="-2600" width="5700" height="3100"/>
         <Ground/>
@@ -46,6 +78,9 @@ view Ground() {
   }
   <Windsock wind={game.site.wind}/>
   for i, prop in game.site.props key i { <PropPicture prop={prop}/> }
+  if game.phase == :aiming {
+    <UmbrellaPicture generation={1} pose={game.aim.launch().pose_at(0)} openness={0.0}/>
+  }
   <Thrower is_holding={game.phase == :aiming}/>
 }
 
@@ -55,6 +90,6 @@ view Umbrellas() {
     <g class="latest"><FamilyPicture family={outcome.family} tick={game.tick}/></g>
   }
   if game.phase == :aiming {
-    <UmbrellaPicture generation={1} pose={game.aim.launch().pose_at(0)} openness={0.0}/>
+    <Sights site={game.site} aim={game.aim} has_tip={not game.has_aimed and game.outcome is none}/>
   }
 }
