@@ -54,3 +54,5 @@ main {
   .job { position: relative }
   .verdict { position: absolute; grid-area: 2 / 1 / 3 / 2; top: 0.7rem; left: 0.7rem; width: 17.5rem }
 }
+
+.tools { display: flex }

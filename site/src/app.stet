@@ -1,16 +1,21 @@
 // Umbrellas All the Way Down: throw one umbrella, and shelter wet concrete with its whole family.
 import widgets/tabs
+import widgets/toasts
+import widgets/tooltips
 import ./controls { Controls }
 import ./game
+import ./help { Help }
 import ./job_bar { Briefing, Goals, JobTabs }
+import ./keys
 import ./report { Report }
 import ./scene/stage { Stage }
 
 view Page() {
-  <main>
+  <main on.keydown={keys.press(event)}>
     <header class="masthead">
       <h1>"Umbrellas " <span>"All the Way Down"</span></h1>
       <JobTabs/>
+      <div class="tools"><Help/></div>
     </header>
     <tabs.Panel id="jobs" class="job">
       <Briefing/>
@@ -23,5 +28,7 @@ view Page() {
         }
       </div>
     </tabs.Panel>
+    <toasts.ToastList/>
+    <tooltips.Tooltips/>
   </main>
 }

@@ -1,10 +1,12 @@
 // The card that scores a throw once the rain has done its work.
 import icons { Icon }
+import widgets/toasts
 import ./family_tree { FamilyTree }
 import ./format { meters }
 import ./game
 import ./rules/jobs { Job }
 import ./rules/outcome { Outcome }
+import ./rules/throw { Throw }
 import ./stars { Stars }
 
 pub view Report(job: Job, outcome: Outcome) {
@@ -26,6 +28,9 @@ pub view Report(job: Job, outcome: Outcome) {
       <dd class="total">{meters(outcome.dry_length)}</dd>
     </dl>
     <div class="buttons">
+      if stars < 3 {
+        <button class="small" on.click={take_hint(job)}>"Hint"</button>
+      }
       if stars > 0 and job.next() is some(next) {
         <button class="small" class.primary={stars == 3} on.click={go_to(next)}>
           "Next job"
@@ -38,6 +43,12 @@ pub view Report(job: Job, outcome: Outcome) {
 
 fn go_to(job: Job) {
   game.choose_job(job)
+  Window.focus("throw")
+}
+
+fn take_hint(job: Job) {
+  game.set_aim(Throw { ..job.foreman_throw, strength: game.aim.strength })
+  toasts.show("The foreman has set your angle and spin. The strength is up to you.")
   Window.focus("throw")
 }
 

@@ -67,3 +67,14 @@ test "the last job has none after it" {
   helpers.throw_and_skip(tab, 23, 88, -10)
   expect tab.is_visible("31 of 31 opened, sheltering") and not tab.is_visible("Next job")
 }
+
+test "a hint sets the foreman's angle and spin, and leaves the strength" {
+  tab = open_tab("/")
+  helpers.throw_and_skip(tab, 85, 30, 0)
+  tab.click("Hint")
+  expect helpers.readings(tab) == ["53°", "30%", "25°/s right"]
+  tab.type("Strength", "77")
+  tab.click("Throw")
+  tab.click("Skip")
+  expect tab.has_text(css(".remark"), "kettle") and not tab.is_visible("Hint")
+}

@@ -21,7 +21,7 @@ claim every job: Job { 0 < job.goals.0 < job.goals.1 < job.goals.2 <= 100 }
 fn throw(angle: Int, strength: Int, spin: Int) -> Throw { Throw { angle, strength, spin } }
 
 pub table Job.brief(self) -> Str {
-  :garden  => "A short path and a family of seven. A harder throw spreads them wider."
+  :garden  => "Cover the wet concrete before it rains. Each umbrella flings out two more."
   :school  => "Fifteen umbrellas now. Two over the same spot are no better than one."
   :lamp    => "One that hits the lamp won't open, and takes its whole branch with it."
   :seaside => "A stiff wind off the sea. The higher they open, the further back they blow."

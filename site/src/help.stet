@@ -1,0 +1,39 @@
+import icons { Icon }
+import widgets/dialog
+import widgets/shortcuts
+import ./keys
+
+pub view Help() {
+  var is_open = false
+
+  <button
+    class="ghost icon"
+    aria-label="How to play"
+    data-tip="How to play"
+    on.click={@is_open = true}
+  >
+    <Icon name={icons.circle_question_mark}/>
+  </button>
+  if @is_open {
+    <dialog.Dialog class="help" aria-label="The rules" on.close={@is_open = false}>
+      <h2>"One very odd umbrella"</h2>
+      <p>"The concrete is wet, the rain is coming, and you have one throw."</p>
+      <ul>
+        <li>
+          "At the top of its flight an umbrella opens, and flings two smaller ones along its ribs. They do the same, until the last generation."
+        </li>
+        <li>
+          "One that strikes something first stays shut, and releases none. One that's flung downward has no top to reach, so it just dives."
+        </li>
+        <li>
+          "Angle and strength choose where it opens, and a harder throw flings the children further. Spin turns the ribs, and leaves each canopy leaning."
+        </li>
+        <li>
+          "Only open canopies stop the rain, and it slants. Your score is the length of path that stays dry, with overlaps counted once."
+        </li>
+      </ul>
+      <shortcuts.Sheet class="keys" commands={keys.commands}/>
+      <button class="primary" on.click={@is_open = false}>"Back to work"</button>
+    </dialog.Dialog>
+  }
+}
