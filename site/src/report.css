@@ -19,7 +19,7 @@ dd { text-align: end; font-variant-numeric: tabular-nums }
 .total { padding-top: 0.1rem; border-top: 1px solid var(--border); color: var(--foreground); font-weight: 700 }
 
 .buttons { display: flex; gap: 0.4rem }
-.buttons button { flex: 1 }
+.buttons :global(button) { flex: auto }
 
 @media (prefers-reduced-motion: no-preference) {
   .report { animation: arrive 0.3s ease-out }

@@ -7,6 +7,7 @@ import ./game
 import ./rules/jobs { Job }
 import ./rules/outcome { Outcome }
 import ./rules/throw { Throw }
+import ./sharing { ShareButton }
 import ./stars { Stars }
 
 pub view Report(job: Job, outcome: Outcome) {
@@ -31,6 +32,7 @@ pub view Report(job: Job, outcome: Outcome) {
       if stars < 3 {
         <button class="small" on.click={take_hint(job)}>"Hint"</button>
       }
+      <ShareButton job={job} throw={outcome.throw}/>
       if stars > 0 and job.next() is some(next) {
         <button class="small" class.primary={stars == 3} on.click={go_to(next)}>
           "Next job"

@@ -1,0 +1,29 @@
+import test_tabs { css, open_tab }
+import ./helpers
+
+with test_tabs
+
+test "the link is to the throw that was scored, and gives a friend the same score" {
+  tab = open_tab("/")
+  helpers.choose_job(tab, 6)
+  helpers.aim(tab, 60, 83, -20)
+  tab.click("Throw")
+  tab.type("Angle", "20")
+  tab.click("Skip")
+  tab.click("Share")
+  expect (tab.copied() else "").ends_with("/?throw=detour_60_83_-20")
+
+  friend = open_tab("/?throw=detour_60_83_-20", browser: "friend")
+  expect friend.is_visible("The Detour")
+    and helpers.readings(friend) == ["60°", "83%", "20°/s left"]
+  friend.click("Throw")
+  friend.click("Skip")
+  expect friend.texts(css(".report dd")) == tab.texts(css(".report dd"))
+  friend.reload()
+  expect friend.is_visible("The Garden Path")
+}
+
+test "a damaged link says so, and leaves a game that can be played" {
+  tab = open_tab("/?throw=detour_60_830")
+  expect tab.is_visible("That link doesn't hold a throw.") and tab.is_visible("The Garden Path")
+}
