@@ -9,13 +9,14 @@ import ./job_bar { Briefing, Goals, JobTabs }
 import ./keys
 import ./report { Report }
 import ./scene/stage { Stage }
+import ./sound { SoundButton }
 
 view Page() {
   <main on.keydown={keys.press(event)}>
     <header class="masthead">
       <h1>"Umbrellas " <span>"All the Way Down"</span></h1>
       <JobTabs/>
-      <div class="tools"><Help/></div>
+      <div class="tools"><SoundButton/><Help/></div>
     </header>
     <tabs.Panel id="jobs" class="job">
       <Briefing/>

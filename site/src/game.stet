@@ -4,6 +4,7 @@ import ./rules/jobs { Job }
 import ./rules/launch { ticks_per_second }
 import ./rules/outcome { Outcome }
 import ./rules/throw { Throw }
+import ./sound
 
 pub type Phase = aiming | flying | raining | scored
 
@@ -56,17 +57,21 @@ action play() {
   @outcome = thrown
   @tick = 0.0
   @phase = :flying
+  sound.whoosh()
 
   var last_frame = await Window.next_frame()
   while @tick < last_tick {
     now = await Window.next_frame()
+    tick_before = @whole_tick
 
     // A hidden tab gets no frames, so a long gap counts as a short one.
     @tick += min(now - last_frame, 100.0) / 1000.0 * ticks_per_second
     last_frame = now
+    sound.fates(thrown.family, tick_before, @whole_tick)
   }
 
   @phase = :raining
+  sound.patter()
   await sleep(downpour)
   finish()
 }
@@ -76,4 +81,5 @@ fn finish() {
   @tick = F64(thrown.family.rest_tick())
   @phase = :scored
   progress.record(@job, thrown)
+  sound.fanfare(@job.stars_for(thrown.percent()))
 }
