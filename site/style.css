@@ -13,7 +13,7 @@ main {
   display: grid;
   gap: 0.6rem;
   grid-template-columns: minmax(0, 1fr);
-  width: min(100%, max(58rem, (100dvh - 13.5rem) * 1.98));
+  width: min(100%, max(58rem, (100dvh - 12rem) * 1.98));
   margin-inline: auto;
   padding: 0.7rem 1rem;
 }
@@ -56,3 +56,11 @@ main {
 }
 
 .tools { display: flex }
+
+@media (max-width: 44rem) {
+  main { padding-inline: 0.75rem }
+  .masthead { gap: 0.3rem 0 }
+  .masthead h1 { font-size: 1.1rem }
+  .masthead [role=tablist] { order: 1; width: 100%; justify-content: space-between; gap: 0 }
+  .masthead [role=tab] { min-width: 0; flex: 1 }
+}

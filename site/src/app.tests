@@ -1,5 +1,5 @@
 import test_tabs { css, open_tab }
-import ./helpers { choose_job }
+import ./helpers { choose_job, throw_and_skip }
 
 with test_tabs
 
@@ -18,4 +18,18 @@ test "choosing a job draws its path and its props, and gives its weather" {
   expect tab.attribute(css(".concrete"), "width") == "950"
   expect tab.count(css(".post")) == 3
   expect tab.attribute(css(".barrow"), "transform") == "translate(1080 0)"
+}
+
+test "the page fits a phone, report and all" {
+  tab = open_tab("/")
+  tab.resize(340, 700)
+  throw_and_skip(tab, 22, 80, 0)
+  expect tab.is_visible("Next job") and not tab.overflows_horizontally(css("html"))
+}
+
+test "nothing that a person does at random breaks the page" {
+  set_time_limit(120s)
+  tab = open_tab("/")
+  tab.set_frame_rate(5)
+  tab.run_random_steps(80)
 }

@@ -14,4 +14,7 @@ input { width: 100%; margin: 0 }
 
 @media (max-width: 44rem) {
   form { grid-template-columns: minmax(0, 1fr) }
+  label { display: flex; align-items: center; gap: 0.7rem }
+  input { min-width: 0; height: 2.2rem }
+  .caption { flex: 0 0 8rem; font-size: 0.9rem }
 }

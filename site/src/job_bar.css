@@ -26,3 +26,8 @@ p { flex: 1 1 22rem; margin: 0; color: var(--muted-foreground); font-size: 0.9re
 @media (min-width: 58rem) {
   .goals { position: absolute; grid-area: 2 / 1 / 3 / 2; bottom: 0.6rem; left: 0.9rem; max-width: 22%; color: #fff6e6 }
 }
+
+@media (max-width: 44rem) {
+  .facts { margin-top: 0.2rem; gap: 0.2rem }
+  .facts li { padding-inline: 0.4rem; font-size: 0.7rem }
+}

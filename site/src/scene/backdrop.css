@@ -7,3 +7,4 @@
 .lighthouse { fill: #fdf8ee }
 .sea { fill: #6db3c9 }
 .waves { fill: none; stroke: #fff8; stroke-width: 4; stroke-linecap: round }
+.bands { fill: #dd8f84 }

@@ -49,6 +49,7 @@ view Street() {
 view Sea() {
   <path class="far" d="M1150-200Q1380-300 1560-290T3700-330V-200Z"/>
   <path class="lighthouse" d="M1540-285l9-120h-8l25-44l25 44h-8l9 120Z"/>
+  <path class="bands" d="M1543-325l2-26h42l2 26ZM1541-405l25-44l25 44Z"/>
   <rect class="sea" x="-2000" y="-205" width="5700" height="205"/>
   for row in 0..4 {
     <path
