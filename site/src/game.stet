@@ -53,14 +53,14 @@ action play() {
   restart if running
 
   thrown = Outcome(@site, @aim)
-  last_tick = F64(thrown.family.rest_tick())
+  end = last_tick(thrown)
   @outcome = thrown
   @tick = 0.0
   @phase = :flying
   sound.whoosh()
 
   var last_frame = await Window.next_frame()
-  while @tick < last_tick {
+  while @tick < end {
     now = await Window.next_frame()
     tick_before = @whole_tick
 
@@ -76,9 +76,12 @@ action play() {
   finish()
 }
 
+// The extra ticks let an umbrella finish opening, even if it was snagged at once.
+fn last_tick(thrown: Outcome) -> F64 { F64(thrown.family.rest_tick() + 20) }
+
 fn finish() {
   thrown = @outcome else return
-  @tick = F64(thrown.family.rest_tick())
+  @tick = last_tick(thrown)
   @phase = :scored
   progress.record(@job, thrown)
   sound.fanfare(@job.stars_for(thrown.percent()))

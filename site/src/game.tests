@@ -69,3 +69,13 @@ test "a double click throws once, and doesn't skip" {
   wait(200ms)
   expect tab.count(css(".member")) == 1 and tab.is_visible("Skip")
 }
+
+test "the largest family plays through to its score" {
+  set_time_limit(120s)
+  tab = open_tab("/")
+  helpers.choose_job(tab, 8)
+  helpers.aim(tab, 23, 88, -10)
+  tab.click("Throw")
+  wait(12s)
+  expect tab.count(css(".member.open")) == 31 and tab.count(css(".report")) == 1
+}

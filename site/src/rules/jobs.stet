@@ -27,7 +27,7 @@ pub table Job.brief(self) -> Str {
   :seaside => "A stiff wind off the sea. The higher they open, the further back they blow."
   :barrows => "The rain is nearly sideways, so shelter falls well to the right of each canopy."
   :detour  => "Clear the sign, and use spin to turn the children away from the lamp."
-  :avenue  => "Three lamps in a row. You'll lose some of the family, so choose which."
+  :avenue  => "Three lamps in a row. Open above them, or lose half the family."
   :mile    => "Five generations, thirty-one umbrellas, and the longest path of the year."
 }
 

@@ -27,7 +27,9 @@ fn height_to_show() -> F64 {
 
 fn start_drag(event: PointerEvent) {
   if event.button != 0 or game.is_playing { return }
-  @drag = Drag { pointer: event.id, zoom: @zoom, aim_before: game.aim }
+
+  // A second finger takes over the first one's drag, so that a pinch leaves the aim as it was.
+  @drag = Drag { pointer: event.id, zoom: @zoom, aim_before: @drag?.aim_before else game.aim }
   follow_drag(event)
 }
 
@@ -42,6 +44,9 @@ fn end_drag(event: PointerEvent, is_canceled: Bool) {
   if held.pointer != event.id { return }
   if is_canceled { game.set_aim(held.aim_before) }
   @drag = none
+
+  // The drag took the focus, and giving it back lets Space make the throw.
+  if not event.touch { Window.focus("throw") }
 }
 
 pub view Stage() {
@@ -79,6 +84,7 @@ view Ground() {
   <Windsock wind={game.site.wind}/>
   for i, prop in game.site.props key i { <PropPicture prop={prop}/> }
   if game.phase == :aiming {
+    <Sights site={game.site} aim={game.aim} has_tip={not game.has_aimed and game.outcome is none}/>
     <UmbrellaPicture generation={1} pose={game.aim.launch().pose_at(0)} openness={0.0}/>
   }
   <Thrower is_holding={game.phase == :aiming}/>
@@ -88,8 +94,5 @@ view Umbrellas() {
   if game.outcome is some(outcome) {
     if game.is_wet { <Rain outcome={outcome}/> }
     <g class="latest"><FamilyPicture family={outcome.family} tick={game.tick}/></g>
-  }
-  if game.phase == :aiming {
-    <Sights site={game.site} aim={game.aim} has_tip={not game.has_aimed and game.outcome is none}/>
   }
 }

@@ -1,4 +1,4 @@
-import test_tabs { BrowserTab, css, open_tab, role }
+import test_tabs { BrowserTab, css, open_blank_tab, open_tab, role }
 import ../helpers
 
 with test_tabs
@@ -21,6 +21,8 @@ test "dragging chooses where it opens, and stops when the pointer is let go" {
   point_to(tab, 500.0, 600.0)
   expect helpers.readings(tab) == ["30°", "80%", "10°/s right"]
   expect tab.attribute(css(".knob"), "transform") == "translate(860.8 -416.3)"
+  tab.press("space")
+  expect tab.is_visible("Skip")
 }
 
 test "pressing on the picture during a flight changes nothing" {
@@ -65,4 +67,14 @@ test "the camera pulls back for a high throw, and returns" {
   expect is_zoomed_out(tab)
   tab.click("Skip")
   expect not is_zoomed_out(tab)
+}
+
+test "a finger aims too" {
+  tab = open_blank_tab()
+  tab.add_touch_screen()
+  tab.visit("/")
+  tab.finger_down(role(:img, "The building site"), 500.0, -600.0)
+  tab.finger_move(role(:img, "The building site"), 861.0, -416.0)
+  tab.finger_up()
+  expect helpers.readings(tab) == ["30°", "80%", "none"]
 }
