@@ -32,6 +32,7 @@ pub type Family { pub readonly members: List<Umbrella>, pub readonly generations
 
 pub fn Family.new(site: Site, throw: Throw) -> Family {
   claim result.generations == site.generations
+  claim identical(result.members[0].launch, throw.launch())
   claim every member in result.members {
     member.climb.opens == reaches_top(member.launch, site.blocks())
   }
@@ -59,6 +60,12 @@ pub fn Family.new(site: Site, throw: Throw) -> Family {
   }
 
   Family { members, generations: site.generations }
+}
+
+// An umbrella that never opened is nobody's parent.
+pub proof fn struck_releases_none(family: Family, child: Size) {
+  require child < family.members.size
+  claim if family.members[child].birth is some(birth) { family.members[birth.parent].climb.opens }
 }
 
 fn child_of(parent: Umbrella, position: Size, side: Side, wind: F64, blocks: [Block]) -> Umbrella {

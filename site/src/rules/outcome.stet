@@ -16,6 +16,9 @@ pub type Outcome {
   claim @dry_length == sheltered_length(@site.path, @shelters)
 
 pub fn Outcome.new(site: Site, throw: Throw) -> Outcome {
+  claim identical(result.site, site) and result.throw == throw
+  claim result.shelters.size == result.family.members.count(member => member.climb.opens)
+
   family = Family(site, throw)
   shelters = family.members.filter_map(member => rain.shelter(member, site.slant))
   Outcome { site, throw, family, shelters, dry_length: cover.dry_length(site.path, shelters) }

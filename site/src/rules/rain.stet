@@ -23,7 +23,7 @@ pub fn edges(outline: [Vector], slant: F64) -> (Vector, Vector)? {
 
 // The ground that an umbrella keeps dry.
 pub fn shelter(umbrella: Umbrella, slant: F64) -> Span? {
-  claim if not umbrella.climb.opens { result is none }
+  claim (result is none) == not umbrella.climb.opens
 
   (left, right) = try edges(canopy(umbrella), slant)
   Span { from: centimeter(landing_x(left, slant)), to: centimeter(landing_x(right, slant)) }
