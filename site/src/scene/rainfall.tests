@@ -40,3 +40,41 @@ test "aiming again stops the rain, and leaves the last throw to aim by" {
   tab.click("Throw")
   expect tab.count(css(".member")) == 1 and tab.count(css(".ruler")) == 0
 }
+
+// The numbers in an attribute such as "M1 2L3 4" or "translate(1 2) rotate(3)".
+fn figures(text: Str?) -> List<F64> {
+  var spaced = ""
+  for c in (text else "").chars {
+    spaced.push_char(if c is '0'..='9' | '-' | '.' { c } else { ' ' })
+  }
+
+  spaced.words().list().filter_map(word => word.to_float())
+}
+
+test "streaks slant with the rain, and reach the path only where it's wet" {
+  tab = open_tab("/")
+  helpers.choose_job(tab, 4)
+  helpers.throw_and_skip(tab, 45, 90, 30)
+  dry = Outcome(Job.seaside.site(), Throw { angle: 45, strength: 90, spin: 30 }).dry_stretches()
+  for i in 1..=tab.count(css(".streak")) {
+    [x0, y0, x1, y1] =
+      figures(tab.attribute(css(":nth-child({i} of .streak)"), "d")) else panic("it's a line")
+    expect (x1 - x0).is_near(-0.5 * (y1 - y0), 0.2)
+    bound_for = (x0 + 0.5 * y0).to_int_clamped(0, 2000)
+    if 450 <= bound_for < 1400
+        and not dry.any(span => span.from == bound_for or span.to == bound_for) {
+      expect (y1 < 0.0) == dry.any(span => span.has(bound_for))
+    }
+  }
+}
+
+test "the biggest umbrella is drawn up the slant from the stretch that it keeps dry" {
+  tab = open_tab("/")
+  helpers.choose_job(tab, 5)
+  helpers.throw_and_skip(tab, 32, 80, -25)
+  [x, y, _, scale] =
+    figures(tab.attribute(css(".member .generation-1"), "transform")) else panic("there are four")
+  [_, _, _, _, right, _, left] =
+    figures(tab.attribute(css(".lee:first-child"), "d")) else panic("there are seven")
+  expect scale == 1.7 and ((left + right) / 2.0).is_near(x - 0.75 * y, 15.0)
+}
