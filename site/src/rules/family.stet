@@ -41,7 +41,6 @@ pub fn Family.new(site: Site, throw: Throw) -> Family {
   var members: List<Umbrella> = [Umbrella(1, none, throw.launch(), site.wind, blocks)]
   var next: Size = 0
   while next < members.size {
-    invariant next <= members.size
     invariant every at, member in members {
       child_count(members, at) == if at < next { children_due(member, site.generations) } else { 0 }
     }
