@@ -6,7 +6,8 @@ import ../rules/geometry { Vector }
 import ../rules/outcome { Outcome }
 import ../rules/rain
 
-const cloud_height = 790.0
+// This is above the picture, even when the camera has pulled back for an umbrella on a lamp.
+const cloud_height = 920.0
 
 // Each streak runs from the clouds to the first canopy in its way, or else to the ground.
 pub view Rain(outcome: Outcome) {
