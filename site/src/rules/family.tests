@@ -1,5 +1,6 @@
 import ./cover { Span }
 import ./geometry { Vector }
+import ./model
 
 const field = Site { path: Span { from: 500, to: 1500 } }
 const lob = Throw { angle: 45, strength: 70, spin: 0 }
@@ -65,7 +66,7 @@ test "children leave along the ribs, when and where their parent opens" (throw: 
 fn stays_out_of(member: Umbrella, blocks: [Block]) -> Bool {
   for tick in member.launch_tick()..member.rest_tick() {
     (here, next) = (member.pose_at(tick).hub, member.pose_at(tick + 1).hub)
-    if next.y <= 0.0 or blocks.any(block => block.is_crossed_by(here, next)) { return false }
+    if model.touches_anything(blocks, here, next) { return false }
   }
 
   true
