@@ -25,7 +25,8 @@ The brief is SPEC.md. Where it's silent, this page has decided:
 - A child that's flung level or downward has no top to its flight, so it dives and never opens.
 - Only an open canopy stops the rain. Posts, barrows, signs and shut umbrellas give no shelter.
 - Umbrellas don't collide with each other. A shut one strikes things with its hub. An open one meets
-  them with its shaft, and perches on them or slides down their sides.
+  them with its shaft, and perches on them or slides down their sides. Its cloth folds round a prop,
+  but can't sink into the ground, so one that comes down on its side lands on its rim.
 - The rain waits until every umbrella is at rest. Nothing in a flight is random.
 - The dry length is in whole centimeters, and its percentage is rounded down.
 

@@ -50,12 +50,19 @@ fn swaying_tilt(seconds: F64, opening_tilt: F64, lean: F64, width: F64) -> F64 {
   lean + righting + 9.0 * (-seconds / 4.0).exp() * phase.sin()
 }
 
-// Only the shaft meets things, since the cloth folds round a post.
+// Only the shaft meets props, since the cloth folds round a post.
 fn can_move(from: Pose, to: Pose, width: F64, blocks: [Block]) -> Bool {
   handle = shape.handle_offset(width)
   is_clear(to.hub, to.place(handle), blocks)
     and is_clear(from.hub, to.hub, blocks)
     and is_clear(from.place(handle), to.place(handle), blocks)
+    and is_cloth_above_ground(to, width)
+}
+
+// One that comes down on its side lands on its rim. No cloth is more than half a width from the
+// hub, so it's seldom necessary to look at the outline.
+fn is_cloth_above_ground(pose: Pose, width: F64) -> Bool {
+  pose.hub.y > width / 2.0 or shape.canopy_offsets(width).all(offset => pose.place(offset).y > 0.0)
 }
 
 // It bounces back from what it hit, and turns over as it falls until it's lying flat.

@@ -28,6 +28,13 @@ test "blown against a post, it slides down to the ground on the near side" {
   expect handle(poses).y < 4.0
 }
 
+test "one that slides down a post on its side lands on its rim" {
+  on_its_side = Pose { ..start, tilt: 90.0 }
+  post = Block { left: 500.01, right: 516.0, top: 500.0 }
+  landed = rest(drift(on_its_side, still, 100.0, 100.0, [post]))
+  expect landed.tilt == 90.0 and 50.0 < landed.hub.y < 54.0
+}
+
 test "spin leaves it leaning the same way" {
   expect rest(drift(start, Launch { ..still, spin: 60.0 }, 100.0, 0.0, [])).tilt > 10.0
   expect rest(drift(start, Launch { ..still, spin: -60.0 }, 100.0, 0.0, [])).tilt < -10.0

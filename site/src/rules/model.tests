@@ -1,6 +1,6 @@
 // Slow, plain geometry for the tests to judge by. It calls none of the rules' own functions, so
 // that one slip can't change both.
-import ./geometry { Block, Vector }
+import ./geometry { Block, Pose, Vector }
 
 // The shares of the way from `from` to `to` at which a coordinate enters and leaves a range.
 fn shares_within(from: F64, to: F64, low: F64, high: F64) -> (F64, F64)? {
@@ -22,4 +22,41 @@ pub fn touches(block: Block, a: Vector, b: Vector) -> Bool {
 // Whether a line touches the ground or any of the blocks.
 pub fn touches_anything(blocks: [Block], a: Vector, b: Vector) -> Bool {
   min(a.y, b.y) <= 0.0 or blocks.any(block => touches(block, a, b))
+}
+
+const widths = [170.0, 134.0, 104.0, 80.0, 60.0]
+
+// The point that's so far to the right of the shaft and so far up it, in canopy widths.
+fn point_of(pose: Pose, generation: Int, right: F64, up: F64) -> Vector {
+  distance = widths[generation - 1] * right.hypot(up)
+  bearing = right.atan2(up) + pose.tilt.to_radians()
+  Vector { x: pose.hub.x + distance * bearing.sin(), y: pose.hub.y + distance * bearing.cos() }
+}
+
+// The cloth is half an ellipse, in 18 straight panels.
+pub fn cloth(pose: Pose, generation: Int) -> List<Vector> {
+  List.filled_by(19, i => {
+    radians = F64(10 * i - 90).to_radians()
+    point_of(pose, generation, 0.5 * radians.sin(), 0.36 * radians.cos())
+  })
+}
+
+fn is_left_turn(a: Vector, b: Vector, c: Vector) -> Bool {
+  (b.x - a.x) * (c.y - a.y) > (b.y - a.y) * (c.x - a.x)
+}
+
+// Whether the drop that's bound for `x` meets any cloth between the clouds and the ground.
+pub fn stops_drop(cloths: [List<Vector>], x: F64, slant: F64) -> Bool {
+  (cloud, ground) = (Vector { x: x - 5000.0 * slant, y: 5000.0 }, Vector { x })
+  for points in cloths {
+    for i in 1..points.size {
+      (a, b) = (points[i - 1], points[i])
+      if is_left_turn(cloud, ground, a) != is_left_turn(cloud, ground, b)
+          and is_left_turn(a, b, cloud) != is_left_turn(a, b, ground) {
+        return true
+      }
+    }
+  }
+
+  false
 }

@@ -1,3 +1,6 @@
+import ./jobs { Job }
+import ./model
+
 const site = Site {
   path: Span { from: 500, to: 1300 },
   props: [:truck, :barrow(700.0), :lamp(1200.0, 600.0)],
@@ -26,4 +29,36 @@ test "the dry length is where drops don't reach the ground" (throw: Throw) {
 
   expect outcome.dry_length == stopped
   expect outcome.tally().off_path >= 0 and outcome.tally().doubled >= 0
+}
+
+// Follows a drop to the middle of each centimeter of the path, both in the model and as the page
+// draws it, and expects it to be stopped just where the score says that the path is dry.
+fn expect_drops_to_agree(place: Site, throw: Throw) {
+  outcome = Outcome(place, throw)
+  opened = outcome.family.members.filter(member => member.climb.opens)
+  cloths = opened.map(member => model.cloth(member.rest_pose(), member.generation))
+  canopies = outcome.family.members.map(member => rain.canopy(member))
+  dry = outcome.dry_stretches()
+  var stopped = 0
+  for at in place.path.from..place.path.to {
+    is_stopped = model.stops_drop(cloths, F64(at) + 0.5, place.slant)
+    expect dry.any(stretch => stretch.from <= at < stretch.to) == is_stopped
+    expect (rain.drop_end(F64(at) + 0.5, place.slant, canopies).y > 0.0) == is_stopped
+    if is_stopped { stopped += 1 }
+  }
+
+  expect outcome.dry_length == stopped
+}
+
+test "on every job, the dry centimeters are those that no drop reaches" (job: Job, throw: Throw) {
+  expect_drops_to_agree(job.site(), throw)
+}
+
+// A generated throw often misses the path, and these cover most of it with a large family.
+test "drops agree with the score of the foreman's throws" {
+  for job in Job.all { expect_drops_to_agree(job.site(), job.foreman_throw) }
+}
+
+test "drops agree with the score of an umbrella that slides down a lamp on its side" {
+  expect_drops_to_agree(Job.detour.site(), Throw { angle: 36, strength: 89, spin: 114 })
 }
