@@ -27,6 +27,11 @@ The brief is SPEC.md. Where it's silent, this page has decided:
 - Umbrellas don't collide with each other. A shut one strikes things with its hub. An open one meets
   them with its shaft, and perches on them or slides down their sides. Its cloth folds round a prop,
   but can't sink into the ground, so one that comes down on its side lands on its rim.
+- One that opens with its shaft already across a prop hangs where it opened, unless its very first
+  move takes the shaft clear. It releases its children and gives shelter like any other. At no other
+  time is an open umbrella's shaft in a prop.
+- Every other umbrella comes to rest on the ground or a prop. It stops at the last tick before it
+  would touch, which leaves a gap of under 4 cm if it's open, and under 16 cm if it's shut.
 - The rain waits until every umbrella is at rest. Nothing in a flight is random.
 - The dry length is in whole centimeters, and its percentage is rounded down.
 

@@ -15,12 +15,36 @@ const settling_seconds = 0.55
 const lean_per_spin = 0.3
 const steepest_lean = 24.0
 
+spec fn handle_of(pose: Pose, width: F64) -> Vector { pose.place(shape.handle_offset(width)) }
+
+// Neither end of the shaft touches anything on the way, and nor does any of it when it gets there.
+pub spec fn shaft_gets_clear(from: Pose, to: Pose, width: F64, blocks: [Block]) -> Bool {
+  is_clear(from.hub, to.hub, blocks)
+    and is_clear(handle_of(from, width), handle_of(to, width), blocks)
+    and is_clear(to.hub, handle_of(to, width), blocks)
+}
+
+// If it fell straight down in this tick after opening, its shaft would touch something or its cloth
+// would touch the ground. The prover can't follow `exp`, so the length of that fall is only tested.
+pub spec fn is_held_up(pose: Pose, tick: Int, width: F64, blocks: [Block]) -> Bool {
+  fall = drift_velocity(F64(tick) / ticks_per_second, 0.0, 0.0).y / ticks_per_second
+  lower = Pose { ..pose, hub: pose.hub + Vector { y: fall } }
+  not shaft_gets_clear(pose, lower, width, blocks) or not is_cloth_above_ground(lower, width)
+}
+
 pub fn drift(opened: Pose, launch: Launch, width: F64, wind: F64, blocks: [Block]) -> List<Pose> {
-  claim result.size > 0
+  claim result.size > 0 and identical(result[0], opened)
+  claim every i in 1..result.size { shaft_gets_clear(result[i - 1], result[i], width, blocks) }
+  claim is_held_up(result[result.size - 1], result.size, width, blocks)
 
   lean = (launch.spin * lean_per_spin).clamp(-steepest_lean, steepest_lean)
   var poses: List<Pose> = [opened], pose = opened
   loop {
+    invariant poses.size > 0
+      and identical(poses[0], opened)
+      and identical(poses[poses.size - 1], pose)
+    invariant every i in 1..poses.size { shaft_gets_clear(poses[i - 1], poses[i], width, blocks) }
+
     seconds = F64(poses.size) / ticks_per_second
     step = drift_velocity(seconds, launch.velocity.x, wind) / ticks_per_second
     blown = Pose { hub: pose.hub + step, tilt: swaying_tilt(seconds, opened.tilt, lean, width) }
@@ -67,12 +91,18 @@ fn is_cloth_above_ground(pose: Pose, width: F64) -> Bool {
 
 // It bounces back from what it hit, and turns over as it falls until it's lying flat.
 pub fn tumble(struck: Pose, launch: Launch, blocks: [Block]) -> List<Pose> {
-  claim result.size > 0
+  claim result.size > 0 and identical(result[0], struck)
+  claim every i in 1..result.size { is_clear(result[i - 1].hub, result[i].hub, blocks) }
 
   flat = if struck.tilt < 0.0 { -90.0 } else { 90.0 }
   var poses: List<Pose> = [struck], pose = struck
   var velocity = Vector { x: launch.velocity.x * -0.15 }
   loop {
+    invariant poses.size > 0
+      and identical(poses[0], struck)
+      and identical(poses[poses.size - 1], pose)
+    invariant every i in 1..poses.size { is_clear(poses[i - 1].hub, poses[i].hub, blocks) }
+
     velocity.y -= gravity / ticks_per_second
     hub = pose.hub + velocity / ticks_per_second
     if not is_clear(pose.hub, hub, blocks) {

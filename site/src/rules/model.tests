@@ -24,6 +24,19 @@ pub fn touches_anything(blocks: [Block], a: Vector, b: Vector) -> Bool {
   min(a.y, b.y) <= 0.0 or blocks.any(block => touches(block, a, b))
 }
 
+// How far a line could fall before it touched the ground or the top of a block.
+pub fn room_below(blocks: [Block], a: Vector, b: Vector) -> F64 {
+  var room = min(a.y, b.y)
+  for block in blocks {
+    (enters, leaves) = shares_within(a.x, b.x, block.left, block.right) else continue
+    (first, last) = (max(0.0, enters), min(1.0, leaves))
+    lowest = min(a.y + (b.y - a.y) * first, a.y + (b.y - a.y) * last)
+    if first <= last and lowest >= block.top { room = min(room, lowest - block.top) }
+  }
+
+  room
+}
+
 const widths = [170.0, 134.0, 104.0, 80.0, 60.0]
 
 // The point that's so far to the right of the shaft and so far up it, in canopy widths.
@@ -32,6 +45,8 @@ fn point_of(pose: Pose, generation: Int, right: F64, up: F64) -> Vector {
   bearing = right.atan2(up) + pose.tilt.to_radians()
   Vector { x: pose.hub.x + distance * bearing.sin(), y: pose.hub.y + distance * bearing.cos() }
 }
+
+pub fn handle(pose: Pose, generation: Int) -> Vector { point_of(pose, generation, 0.0, -0.6) }
 
 // The cloth is half an ellipse, in 18 straight panels.
 pub fn cloth(pose: Pose, generation: Int) -> List<Vector> {

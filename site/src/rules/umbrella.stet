@@ -1,6 +1,7 @@
 // One umbrella's whole life, which is worked out as soon as it's launched.
-import ./descent
+import ./descent { is_held_up, shaft_gets_clear }
 import ./geometry { Block, Pose, Vector }
+import ./ground { is_clear }
 import ./launch { Climb, Launch, reaches_top }
 import ./shape
 
@@ -28,6 +29,25 @@ pub type Umbrella {
 }
   claim @descent.size > 0
 
+// From its launch until it's at rest, its hub touches nothing.
+pub spec fn Umbrella.hub_stays_clear(self, blocks: [Block]) -> Bool {
+  every tick in @launch_tick()..@rest_tick() {
+    is_clear(@pose_at(tick).hub, @pose_at(tick + 1).hub, blocks)
+  }
+}
+
+// Once it's open, every move that it makes leaves its shaft clear. So the only place where that can
+// be in a prop is where it opened.
+pub spec fn Umbrella.shaft_stays_clear(self, blocks: [Block]) -> Bool {
+  every tick in @fate_tick()..@rest_tick() {
+    shaft_gets_clear(@pose_at(tick), @pose_at(tick + 1), @width(), blocks)
+  }
+}
+
+pub spec fn Umbrella.ends_held_up(self, blocks: [Block]) -> Bool {
+  is_held_up(@rest_pose(), @descent.size, @width(), blocks)
+}
+
 pub fn Umbrella.new(
   generation: Int,
   birth: Birth?,
@@ -38,6 +58,10 @@ pub fn Umbrella.new(
   claim result.generation == generation and result.birth == birth
   claim identical(result.launch, launch)
   claim result.climb.opens == reaches_top(launch, blocks)
+  claim result.hub_stays_clear(blocks)
+  claim if result.climb.opens {
+    result.shaft_stays_clear(blocks) and result.ends_held_up(blocks)
+  }
 
   climb = launch.climb(blocks)
   pose = launch.pose_at(climb.ticks)

@@ -1,0 +1,86 @@
+// What each umbrella may touch, and what holds it up, on the real jobs and judged by the model.
+import ./family { Family }
+import ./jobs { Job }
+import ./model
+import ./rain
+import ./throw { Throw }
+
+fn is_shaft_in_something(member: Umbrella, tick: Int, blocks: [Block]) -> Bool {
+  pose = member.pose_at(tick)
+  model.touches_anything(blocks, pose.hub, model.handle(pose, member.generation))
+}
+
+fn cloth_height(member: Umbrella, tick: Int) -> F64 {
+  heights = model.cloth(member.pose_at(tick), member.generation).map(point => point.y)
+  heights.min() else panic("a cloth has points")
+}
+
+fn expect_a_sound_drift(member: Umbrella, blocks: [Block]) {
+  for tick in member.fate_tick()..member.rest_tick() {
+    expect not is_shaft_in_something(member, tick + 1, blocks)
+    expect cloth_height(member, tick + 1) > 0.0
+  }
+
+  // Unless it hangs by its shaft, it's within a tick's fall of what holds it, at 200 cm a second.
+  if is_shaft_in_something(member, member.rest_tick(), blocks) { return }
+  rest = member.rest_pose()
+  room = model.room_below(blocks, rest.hub, model.handle(rest, member.generation))
+  expect min(room, cloth_height(member, member.rest_tick())) <= 200.0 / 60.0
+}
+
+// It falls from a standstill where it struck, and stops within a tick of what's under its hub.
+fn expect_a_sound_tumble(member: Umbrella, blocks: [Block]) {
+  hub = member.rest_pose().hub
+  seconds = F64(member.rest_tick() - member.fate_tick() + 2) / 60.0
+  room = model.room_below(blocks, hub, hub)
+  expect room <= 600.0 * seconds / 60.0 + 0.000001 and room < 16.0
+}
+
+fn expect_sound_flights(job: Job, throw: Throw) {
+  blocks = job.site().blocks()
+  for member in Family(job.site(), throw).members {
+    for tick in member.launch_tick()..member.rest_tick() {
+      (here, next) = (member.pose_at(tick).hub, member.pose_at(tick + 1).hub)
+      expect not model.touches_anything(blocks, here, next)
+    }
+
+    if member.climb.opens {
+      expect_a_sound_drift(member, blocks)
+    } else {
+      expect_a_sound_tumble(member, blocks)
+    }
+  }
+}
+
+test "each keeps out of the props, and comes to rest on something" (job: Job, throw: Throw) {
+  expect_sound_flights(job, throw)
+}
+
+test "so do those of throws that snag, land on a rim, or cover the path" {
+  expect_sound_flights(:avenue, Throw { angle: 16, strength: 81, spin: -102 })
+  expect_sound_flights(:lamp, Throw { angle: 22, strength: 62, spin: -75 })
+  expect_sound_flights(:detour, Throw { angle: 36, strength: 89, spin: 114 })
+  for job in Job.all { expect_sound_flights(job, job.foreman_throw) }
+}
+
+// The members that open with the shaft already across a prop.
+fn snagged(job: Job, throw: Throw) -> List<Umbrella> {
+  blocks = job.site().blocks()
+  Family(job.site(), throw).members.filter(member => {
+    member.climb.opens and is_shaft_in_something(member, member.fate_tick(), blocks)
+  })
+}
+
+test "one that opens with its shaft across a prop hangs there, and still gives shelter" {
+  hanging = snagged(:avenue, Throw { angle: 16, strength: 81, spin: -102 })
+  expect hanging.map(member => member.generation) == [2, 3]
+  for member in hanging {
+    expect member.rest_pose() == member.launch.pose_at(member.climb.ticks)
+    expect (rain.shelter(member, -0.35)?.length() else 0) > 40
+  }
+}
+
+test "unless its very first move takes the shaft clear" {
+  [freed] = snagged(:lamp, Throw { angle: 22, strength: 62, spin: -75 }) else panic("there's one")
+  expect freed.rest_pose().hub.y < freed.pose_at(freed.fate_tick()).hub.y - 100.0
+}
