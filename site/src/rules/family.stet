@@ -1,5 +1,5 @@
 // All the umbrellas that come of one throw.
-import ./geometry { Block }
+import ./geometry { Block, Vector }
 import ./ground { Generations, Site }
 import ./launch { reaches_top }
 import ./throw { Throw }
@@ -7,6 +7,12 @@ import ./umbrella { Birth, Side, Umbrella, fling }
 
 spec fn child_count(members: [Umbrella], parent: Int) -> Int {
   members.count(member => member.birth is some(birth) and birth.parent == parent)
+}
+
+spec fn side_count(members: [Umbrella], parent: Int, side: Side) -> Int {
+  members.count(
+    member => member.birth is some(birth) and birth.parent == parent and birth.side == side
+  )
 }
 
 spec fn children_due(member: Umbrella, generations: Int) -> Int {
@@ -22,12 +28,36 @@ spec fn has_its_place(members: [Umbrella], at: Int) -> Bool {
     and member.generation == members[birth.parent].generation + 1
 }
 
+// A child leaves its parent's hub at the tick when that opens, along the rib that's 42° to its own
+// side of the shaft. It has its parent's spin, and a share of the speed that its parent set out
+// with.
+spec fn is_released_by(child: Umbrella, birth: Birth, parent: Umbrella) -> Bool {
+  opened = parent.launch.pose_at(parent.climb.ticks)
+  rib = opened.tilt + if birth.side == :left { -42.0 } else { 42.0 }
+  speed = parent.launch.velocity.length() * if parent.generation == 1 { 0.62 } else { 0.72 }
+  birth.tick == parent.launch_tick() + parent.climb.ticks
+    and identical(child.launch.from, opened.hub)
+    and identical(child.launch.tilt, rib)
+    and identical(child.launch.velocity, Vector { y: speed }.turned(rib))
+    and identical(child.launch.spin, parent.launch.spin)
+}
+
+spec fn leaves_its_parent(members: [Umbrella], at: Int) -> Bool {
+  birth = members[at].birth else return true
+  birth.parent < at and is_released_by(members[at], birth, members[birth.parent])
+}
+
 pub type Family { pub readonly members: List<Umbrella>, pub readonly generations: Generations }
   claim @members.size > 0
   claim every at, member in @members {
     child_count(@members, at) == children_due(member, @generations)
   }
+  // Two children are one on each side.
+  claim every at in 0..@members.size {
+    side_count(@members, at, :left) == side_count(@members, at, :right)
+  }
   claim every at in 0..@members.size { has_its_place(@members, at) }
+  claim every at in 0..@members.size { leaves_its_parent(@members, at) }
   claim every member in @members { 1 <= member.generation <= @generations }
 
 pub fn Family.new(site: Site, throw: Throw) -> Family {
@@ -45,7 +75,12 @@ pub fn Family.new(site: Site, throw: Throw) -> Family {
       child_count(members, at) == if at < next { children_due(member, site.generations) } else { 0 }
     }
 
+    invariant every at: Int {
+      side_count(members, at, :left) == side_count(members, at, :right)
+    }
+
     invariant every at in 0..members.size { has_its_place(members, at) }
+    invariant every at in 0..members.size { leaves_its_parent(members, at) }
 
     parent = members[next]
     if parent.climb.opens and parent.generation < site.generations {
@@ -65,6 +100,21 @@ pub fn Family.new(site: Site, throw: Throw) -> Family {
 pub proof fn struck_releases_none(family: Family, child: Size) {
   require child < family.members.size
   claim if family.members[child].birth is some(birth) { family.members[birth.parent].climb.opens }
+}
+
+// As they're played back, a child is packed away for just as long as its parent isn't open, and
+// starts from where its parent's hub is at that tick.
+pub proof fn appears_as_its_parent_opens(family: Family, at: Size, tick: Int) {
+  require at < family.members.size
+
+  spec child = family.members[at]
+  claim if child.birth is some(birth) {
+    (child.state_at(tick) != :packed) == (family.members[birth.parent].state_at(tick) == :open)
+  }
+
+  claim if child.birth is some(birth) {
+    identical(child.launch.from, family.members[birth.parent].pose_at(birth.tick).hub)
+  }
 }
 
 fn child_of(parent: Umbrella, position: Size, side: Side, wind: F64, blocks: [Block]) -> Umbrella {

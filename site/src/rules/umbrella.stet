@@ -28,6 +28,8 @@ pub type Umbrella {
   descent: List<Pose>,
 }
   claim @descent.size > 0
+  // It comes down from just where its furled flight ended.
+  claim identical(@descent[0], @launch.pose_at(@climb.ticks))
 
 // From its launch until it's at rest, its hub touches nothing.
 pub spec fn Umbrella.hub_stays_clear(self, blocks: [Block]) -> Bool {
