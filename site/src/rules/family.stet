@@ -1,7 +1,6 @@
 // All the umbrellas that come of one throw.
 import ./geometry { Block, Vector }
 import ./ground { Generations, Site }
-import ./launch { reaches_top }
 import ./throw { Throw }
 import ./umbrella { Birth, Side, Umbrella, fling }
 
@@ -60,12 +59,16 @@ pub type Family { pub readonly members: List<Umbrella>, pub readonly generations
   claim every at in 0..@members.size { leaves_its_parent(@members, at) }
   claim every member in @members { 1 <= member.generation <= @generations }
 
+// The first umbrella is the one that was thrown, and they all flew in this site's wind and among
+// its props.
+pub spec fn Family.comes_of(self, site: Site, throw: Throw) -> Bool {
+  @generations == site.generations
+    and identical(@members[0].launch, throw.launch())
+    and every member in @members { member.flew_in(site.wind, site.blocks()) }
+}
+
 pub fn Family.new(site: Site, throw: Throw) -> Family {
-  claim result.generations == site.generations
-  claim identical(result.members[0].launch, throw.launch())
-  claim every member in result.members {
-    member.climb.opens == reaches_top(member.launch, site.blocks())
-  }
+  claim result.comes_of(site, throw)
 
   blocks = site.blocks()
   var members: List<Umbrella> = [Umbrella(1, none, throw.launch(), site.wind, blocks)]
@@ -81,6 +84,7 @@ pub fn Family.new(site: Site, throw: Throw) -> Family {
 
     invariant every at in 0..members.size { has_its_place(members, at) }
     invariant every at in 0..members.size { leaves_its_parent(members, at) }
+    invariant every member in members { member.flew_in(site.wind, blocks) }
 
     parent = members[next]
     if parent.climb.opens and parent.generation < site.generations {

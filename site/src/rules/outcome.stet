@@ -13,11 +13,14 @@ pub type Outcome {
   pub readonly shelters: List<Span>,
   pub readonly dry_length: Int,
 }
+  claim @family.comes_of(@site, @throw)
+  // The shelters are the family's own, in its order and in this site's rain.
+  claim @shelters == @family.members.filter_map(member => rain.shelter(member, @site.slant))
+  claim @shelters.size == @family.members.count(member => member.climb.opens)
   claim @dry_length == sheltered_length(@site.path, @shelters)
 
 pub fn Outcome.new(site: Site, throw: Throw) -> Outcome {
   claim identical(result.site, site) and result.throw == throw
-  claim result.shelters.size == result.family.members.count(member => member.climb.opens)
 
   family = Family(site, throw)
   shelters = family.members.filter_map(member => rain.shelter(member, site.slant))

@@ -32,7 +32,7 @@ pub type Umbrella {
   claim identical(@descent[0], @launch.pose_at(@climb.ticks))
 
 // From its launch until it's at rest, its hub touches nothing.
-pub spec fn Umbrella.hub_stays_clear(self, blocks: [Block]) -> Bool {
+spec fn Umbrella.hub_stays_clear(self, blocks: [Block]) -> Bool {
   every tick in @launch_tick()..@rest_tick() {
     is_clear(@pose_at(tick).hub, @pose_at(tick + 1).hub, blocks)
   }
@@ -40,14 +40,31 @@ pub spec fn Umbrella.hub_stays_clear(self, blocks: [Block]) -> Bool {
 
 // Once it's open, every move that it makes leaves its shaft clear. So the only place where that can
 // be in a prop is where it opened.
-pub spec fn Umbrella.shaft_stays_clear(self, blocks: [Block]) -> Bool {
+spec fn Umbrella.shaft_stays_clear(self, blocks: [Block]) -> Bool {
   every tick in @fate_tick()..@rest_tick() {
     shaft_gets_clear(@pose_at(tick), @pose_at(tick + 1), @width(), blocks)
   }
 }
 
-pub spec fn Umbrella.ends_held_up(self, blocks: [Block]) -> Bool {
+spec fn Umbrella.ends_held_up(self, blocks: [Block]) -> Bool {
   is_held_up(@rest_pose(), @descent.size, @width(), blocks)
+}
+
+// All that's proved of one umbrella's flight. The last part says which wind it came down in.
+pub spec fn Umbrella.flew_in(self, wind: F64, blocks: [Block]) -> Bool {
+  opaque
+
+  @climb.opens == reaches_top(@launch, blocks)
+    and @hub_stays_clear(blocks)
+    and if @climb.opens {
+      @launch.top_tick() == some(@climb.ticks)
+        and @shaft_stays_clear(blocks)
+        and @ends_held_up(blocks)
+        and identical(@descent, descent.drift(@descent[0], @launch, @width(), wind, blocks))
+    } else {
+      not @launch.is_clear_after(@climb.ticks, blocks)
+        and identical(@descent, descent.tumble(@descent[0], @launch, blocks))
+    }
 }
 
 pub fn Umbrella.new(
@@ -59,11 +76,7 @@ pub fn Umbrella.new(
 ) -> Umbrella {
   claim result.generation == generation and result.birth == birth
   claim identical(result.launch, launch)
-  claim result.climb.opens == reaches_top(launch, blocks)
-  claim result.hub_stays_clear(blocks)
-  claim if result.climb.opens {
-    result.shaft_stays_clear(blocks) and result.ends_held_up(blocks)
-  }
+  claim result.flew_in(wind, blocks)
 
   climb = launch.climb(blocks)
   pose = launch.pose_at(climb.ticks)
