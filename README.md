@@ -34,6 +34,7 @@ The brief is SPEC.md. Where it's silent, this page has decided:
   would touch, which leaves a gap of under 4 cm if it's open, and under 16 cm if it's shut.
 - The rain waits until every umbrella is at rest. Nothing in a flight is random.
 - The dry length is in whole centimeters, and its percentage is rounded down.
+- A drag that the browser cancels, as it does for a pinch, puts the aim back. Changing jobs ends a drag.
 
 ### Proved
 
@@ -57,10 +58,10 @@ These hold for every throw and every site, whenever the code returns an answer.
   within twenty seconds. These are tried on generated throws.
 - The dry length equals a second count, which follows single drops down to the canopies.
 - Three stars can be earned on every job.
-- The page: aiming by mouse, finger and keys, interrupted throws, the report's figures, the drawn
+- The page: aiming by mouse, finger and keys, canceled drags, interrupted throws, the report's figures, the drawn
   rain, pocks and dry stretches, saved throws in two tabs, links, and fitting a phone.
 
-Nothing checks how the sounds sound, or that a drag which the browser cancels puts the aim back.
+Nothing checks how the sounds sound.
 
 ## The code
 

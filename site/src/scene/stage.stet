@@ -16,6 +16,13 @@ var drag: Drag? = none
 
 live zoom = @drag?.zoom else camera.zoom_for(height_to_show())
 
+// Otherwise canceling a drag would carry the last job's aim over to this one.
+task end_drag_with_job {
+  restart on game.job
+
+  @drag = none
+}
+
 fn height_to_show() -> F64 {
   if game.phase != :aiming {
     return game.outcome?.family.height_from(game.whole_tick) else 0.0

@@ -78,3 +78,80 @@ test "a finger aims too" {
   tab.finger_up()
   expect helpers.readings(tab) == ["30°", "80%", "none"]
 }
+
+fn open_touch_screen() -> BrowserTab {
+  tab = open_blank_tab()
+  tab.add_touch_screen()
+  tab.visit("/")
+  tab
+}
+
+// Puts a finger down, and slides it to where a throw at 30° and 80% opens.
+fn start_dragging(tab: BrowserTab) {
+  tab.finger_down(role(:img, "The building site"), 500.0, -600.0)
+  tab.finger_move(role(:img, "The building site"), 861.0, -416.0)
+  expect helpers.readings(tab)[..2] == ["30°", "80%"]
+}
+
+test "a drag that the browser cancels puts the aim back, and is over" {
+  tab = open_touch_screen()
+  helpers.aim(tab, 70, 50, 10)
+  start_dragging(tab)
+  tab.cancel_touch()
+  expect helpers.readings(tab) == ["70°", "50%", "10°/s right"]
+
+  // The camera is free again.
+  tab.type("Strength", "100")
+  expect is_zoomed_out(tab)
+}
+
+test "a canceled drag goes back to where the last one ended" {
+  tab = open_touch_screen()
+  start_dragging(tab)
+  tab.finger_up()
+  tab.finger_down(role(:img, "The building site"), 500.0, -600.0)
+  expect helpers.readings(tab)[0] == "71°"
+  tab.cancel_touch()
+  expect helpers.readings(tab) == ["30°", "80%", "none"]
+}
+
+// The browser takes two fingers for a pinch, and cancels them, only if the first hasn't yet moved.
+test "a pinch leaves the aim as it was before the first finger" {
+  tab = open_touch_screen()
+  tab.finger_down(role(:img, "The building site"), 500.0, -600.0)
+  tab.finger_down(role(:img, "The building site"), 1000.0, -400.0, finger: 2)
+  expect helpers.readings(tab)[0] == "23°"
+  tab.finger_move(role(:img, "The building site"), 1600.0, -200.0, finger: 2)
+  expect helpers.readings(tab) == ["45°", "65%", "none"]
+}
+
+test "a second finger takes a drag over, and canceling that undoes both" {
+  tab = open_touch_screen()
+  start_dragging(tab)
+  tab.finger_down(role(:img, "The building site"), 1000.0, -400.0, finger: 2)
+  tab.finger_move(role(:img, "The building site"), 500.0, -600.0)
+  tab.finger_up()
+  expect helpers.readings(tab)[0] == "23°"
+  tab.cancel_touch()
+  expect helpers.readings(tab) == ["45°", "65%", "none"]
+}
+
+test "canceling a drag doesn't disturb a throw that was made during it" {
+  tab = open_touch_screen()
+  start_dragging(tab)
+  tab.press("t")
+  tab.cancel_touch()
+  expect helpers.readings(tab) == ["45°", "65%", "none"]
+  tab.click("Skip")
+  expect (tab.attribute(css(".trail.generation-1"), "d") else "").ends_with(" 860.8 -416.3")
+}
+
+test "a canceled drag doesn't carry one job's aim over to another" {
+  tab = open_touch_screen()
+  helpers.aim(tab, 70, 50, 10)
+  start_dragging(tab)
+  tab.press_in(css("[role=tab]:nth-child(1)"), "right")
+  expect tab.is_visible("The School Run") and helpers.readings(tab) == ["45°", "65%", "none"]
+  tab.cancel_touch()
+  expect helpers.readings(tab) == ["45°", "65%", "none"]
+}
