@@ -149,7 +149,12 @@ pub fn Family.seats(self) -> List<Int> {
 pub fn Family.open_count(self) -> Int { @members.count(member => member.climb.opens) }
 
 // The tick at which the last of them comes to rest.
-pub fn Family.rest_tick(self) -> Int { @members.map(member => member.rest_tick()).max() else 0 }
+pub fn Family.rest_tick(self) -> Int {
+  claim every member in @members { member.rest_tick() <= result }
+  claim any member in @members { member.rest_tick() == result }
+
+  @members.map(member => member.rest_tick()).max() else 0
+}
 
 // The greatest height that any of them has still to be at, from this tick on.
 pub fn Family.height_from(self, tick: Int) -> F64 {

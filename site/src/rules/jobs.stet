@@ -32,6 +32,9 @@ pub table Job.brief(self) -> Str {
 }
 
 pub fn Job.site(self) -> Site {
+  // A percentage needs a path with some length.
+  claim result.path.from < result.path.to
+
   (from, to, wind, slant, generations) = match self {
     :garden => (620, 1270, 0.0, 0.2, 3)
     :school => (500, 1500, 20.0, 0.3, 4)
@@ -72,4 +75,11 @@ pub fn Job.next(self) -> Job? { Job.all.get(Int(self) + 1) }
 
 pub fn Job.goal_list(self) -> List<Int> { [@goals.0, @goals.1, @goals.2] }
 
-pub fn Job.stars_for(self, percent: Int) -> Int { @goal_list().count(goal => percent >= goal) }
+pub fn Job.stars_for(self, percent: Int) -> Int {
+  claim 0 <= result <= 3
+  claim (result >= 1) == (percent >= @goals.0)
+  claim (result >= 2) == (percent >= @goals.1)
+  claim (result == 3) == (percent >= @goals.2)
+
+  @goal_list().count(goal => percent >= goal)
+}

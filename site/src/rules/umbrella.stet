@@ -118,6 +118,13 @@ pub fn Umbrella.pose_at(self, tick: Int) -> Pose {
   @descent[min(tick, @rest_tick()) - @fate_tick()]
 }
 
+// Once it's at rest, it's played back in the pose that its shelter is worked out from.
+pub proof fn stays_at_rest(umbrella: Umbrella, tick: Int) {
+  require tick >= umbrella.rest_tick()
+  claim identical(umbrella.pose_at(tick), umbrella.rest_pose())
+  claim (umbrella.state_at(tick) == :open) == umbrella.climb.opens
+}
+
 // How an umbrella that opens in this pose flings the child on one side.
 pub fn fling(parent: Launch, generation: Int, opened: Pose, side: Side) -> Launch {
   tilt = opened.tilt + if side == :left { -rib_angle } else { rib_angle }
