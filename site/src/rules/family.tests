@@ -1,5 +1,6 @@
 import ./cover { Span }
 import ./geometry { Vector }
+import ./jobs { Job }
 import ./model
 
 const field = Site { path: Span { from: 500, to: 1500 } }
@@ -90,5 +91,16 @@ test "an umbrella that opens at speed doesn't cut the corner of a sign" {
   site = cluttered(3, 0)
   for member in Family(site, Throw { angle: 22, strength: 60, spin: 1 }).members {
     expect stays_out_of(member, site.blocks())
+  }
+}
+
+test "in the chart, each has a seat of its own below its parent's" (job: Job, throw: Throw) {
+  family = Family(job.site(), throw)
+  seats = family.seats()
+  expect Set.of(seats).size == family.members.size and seats[0] == 1
+  for at, member in family.members {
+    birth = member.birth else continue
+    expect seats[at] / 2 == seats[birth.parent] and seats[at] <= family.full_size()
+    expect (seats[at] % 2 == 0) == (birth.side == :left)
   }
 }

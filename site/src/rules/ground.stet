@@ -47,7 +47,12 @@ pub data Site {
   generations: Generations = 4,
 }
 
-pub fn Site.blocks(self) -> List<Block> { @props.flat_map(prop => prop.blocks()) }
+pub fn Site.blocks(self) -> List<Block> {
+  // Every prop is solid, and nothing else is.
+  claim identical(result, @props.flat_map(prop => prop.blocks()))
+
+  @props.flat_map(prop => prop.blocks())
+}
 
 // Whether the line from `a` to `b` stays above the ground and out of all the blocks.
 pub fn is_clear(a: Vector, b: Vector, blocks: [Block]) -> Bool {

@@ -19,7 +19,7 @@ pub view PropPicture(prop: Prop) {
 }
 
 view Truck() {
-  <g>
+  <g class="truck">
     <rect x="-24" y="-48" width="346" height="22" rx="6" fill="#2c3440"/>
     <path d="M-30-40v-66l34-68q5-11 18-11h93q10 0 10 10v135Z" fill="#f08a24"/>
     <path d="M-10-112l27-54h52v54ZM80-166h30v54H80Z" fill="#d8eef7"/>

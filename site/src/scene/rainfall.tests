@@ -78,3 +78,21 @@ test "the biggest umbrella is drawn up the slant from the stretch that it keeps 
     figures(tab.attribute(css(".lee:first-child"), "d")) else panic("there are seven")
   expect scale == 1.7 and ((left + right) / 2.0).is_near(x - 0.75 * y, 15.0)
 }
+
+test "as the rain starts, even the last to land is drawn where its shelter was worked out" {
+  tab = open_tab("/")
+  tab.set_frame_rate(10)
+  helpers.aim(tab, 53, 77, 25)
+  members = Outcome(Job.garden.site(), Throw { angle: 53, strength: 77, spin: 25 }).family.members
+  expect members.any(member => member.rest_tick() > members[0].rest_tick() + 60)
+  tab.click("Throw")
+  expect becomes_true(15s, () => tab.count(css(".streak")) > 0)
+  for i, member in members {
+    drawn = tab.attribute(css(":nth-child({i + 1} of .member) .umbrella"), "transform")
+    [x, y, tilt, _] = figures(drawn) else panic("there are four")
+    rest = member.rest_pose()
+    expect x.is_near(rest.hub.x, 0.1)
+      and y.is_near(-rest.hub.y, 0.1)
+      and tilt.is_near(rest.tilt, 0.1)
+  }
+}
