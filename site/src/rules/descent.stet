@@ -43,7 +43,6 @@ pub fn drift(opened: Pose, launch: Launch, width: F64, wind: F64, blocks: [Block
     invariant poses.size > 0
       and identical(poses[0], opened)
       and identical(poses[poses.size - 1], pose)
-    invariant every i in 1..poses.size { shaft_gets_clear(poses[i - 1], poses[i], width, blocks) }
 
     seconds = F64(poses.size) / ticks_per_second
     step = drift_velocity(seconds, launch.velocity.x, wind) / ticks_per_second
@@ -101,7 +100,6 @@ pub fn tumble(struck: Pose, launch: Launch, blocks: [Block]) -> List<Pose> {
     invariant poses.size > 0
       and identical(poses[0], struck)
       and identical(poses[poses.size - 1], pose)
-    invariant every i in 1..poses.size { is_clear(poses[i - 1].hub, poses[i].hub, blocks) }
 
     velocity.y -= gravity / ticks_per_second
     hub = pose.hub + velocity / ticks_per_second

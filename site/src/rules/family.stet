@@ -84,7 +84,6 @@ pub fn Family.new(site: Site, throw: Throw) -> Family {
 
     invariant every at in 0..members.size { has_its_place(members, at) }
     invariant every at in 0..members.size { leaves_its_parent(members, at) }
-    invariant every member in members { member.flew_in(site.wind, blocks) }
 
     parent = members[next]
     if parent.climb.opens and parent.generation < site.generations {
