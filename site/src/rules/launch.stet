@@ -17,6 +17,8 @@ fn Launch.seconds_to_top(self) -> F64 { @velocity.y / gravity }
 // The tick at which it reaches the top of its flight. One that's flung downward has no top to
 // reach, and dives until it strikes something.
 pub fn Launch.top_tick(self) -> Size? {
+  claim (result is not none) == (@velocity.y > 0.0)
+
   if not @is_upward() { return none }
   (@seconds_to_top() * ticks_per_second).ceil().to_int_clamped(1, 1_000_000)
 }
@@ -38,6 +40,8 @@ pub fn Launch.pose_at(self, tick: Int) -> Pose {
 
 // Whether it gets from this tick to the next without touching anything.
 pub fn Launch.is_clear_after(self, tick: Size, blocks: [Block]) -> Bool {
+  claim result == is_clear(@pose_at(tick).hub, @pose_at(tick + 1).hub, blocks)
+
   is_clear(@pose_at(tick).hub, @pose_at(tick + 1).hub, blocks)
 }
 

@@ -86,7 +86,20 @@ pub fn Umbrella.new(
     descent.tumble(pose, launch, blocks)
   }
 
-  Umbrella { generation, birth, launch, climb, descent: poses }
+  umbrella = Umbrella { generation, birth, launch, climb, descent: poses }
+
+  // Its poses are the launch's up to its fate, and the descent's from then on.
+  prove every tick in umbrella.launch_tick()..=umbrella.fate_tick() {
+    identical(umbrella.pose_at(tick), launch.pose_at(tick - umbrella.launch_tick()))
+  }
+
+  // So each step is either one that the climb checked, or one that the descent did.
+  prove every tick in umbrella.launch_tick()..umbrella.fate_tick() {
+    launch.is_clear_after(tick - umbrella.launch_tick(), blocks)
+      and is_clear(umbrella.pose_at(tick).hub, umbrella.pose_at(tick + 1).hub, blocks)
+  }
+
+  umbrella
 }
 
 pub fn Umbrella.width(self) -> F64 { shape.width_of(@generation) }
