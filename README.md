@@ -34,38 +34,86 @@ The brief is SPEC.md. Where it's silent, this page has decided:
   would touch, which leaves a gap of under 4 cm if it's open, and under 16 cm if it's shut.
 - The rain waits until every umbrella is at rest. Nothing in a flight is random.
 - The dry length is in whole centimeters, and its percentage is rounded down.
-- A drag that the browser cancels, as it does for a pinch, puts the aim back. Changing jobs ends a drag.
+- A drag that the browser cancels, as it does for a pinch, puts the aim back. Changing jobs ends a
+  drag.
 
 ### Proved
 
-These hold for every throw and every site, whenever the code returns an answer.
+These hold for every throw and every site, whenever the code returns an answer. The prover can't
+follow sines or exponentials, so none of them says that a flight's curve or an umbrella's shape is
+right. A *step* is the straight line from one tick to the next, and there are 60 ticks in a second.
 
-- An umbrella that opens releases exactly two children, of the next generation, unless it's in the
-  last generation. Any other releases none. Every umbrella but the first has a parent that opened.
+The family:
+
+- An umbrella that opens releases exactly two children, one on each side and of the next generation,
+  unless it's in the last generation. Any other releases none. Every umbrella but the first has a
+  parent that opened.
+- A child leaves its parent's hub at the tick when that opens, tilted 42° to its own side. Turning
+  that tilt into a direction of flight is only tested.
 - An umbrella opens at most once: one that's open stays open, and one that's struck stays shut.
 - It opens if, and only if, it's launched upward and every step to the top of its flight is clear.
-  Working out where those steps and that top are, and whether a step touches a prop, is only tested.
-- Each umbrella that opened casts one shelter, and no other does. Where it falls is only tested.
+  Working out where those steps and that top are is only tested.
+
+What umbrellas touch:
+
+- No step of any hub touches the ground or a prop. Once an umbrella is open, nor does any step of
+  its handle, and each step ends with the whole shaft clear. Finding the handle is only tested.
+- A step or a shaft counts as touching a prop if it goes a hundredth of a millimeter into it, and
+  doesn't if it misses by more than a rounding error. That's proved within 100 m of the truck, and
+  the first half only for a line that's at least a tenth of a millimeter long. That a prop is solid
+  where it's drawn is only tested.
+- An open umbrella stops only when one more tick's fall would leave its shaft touching something, or
+  its cloth touching the ground. The length of that fall, and the check of the cloth, are only
+  tested.
+
+The score:
+
+- The family that's scored starts from the player's throw, and flies in that site's wind, among all
+  its props, for its number of generations. Turning the sliders into a launch is only tested.
+- The shelters are that family's own: one for each umbrella that opened, and none for any other.
+  Each runs from the first to the last place where the site's rain would land after passing through
+  that umbrella's cloth at rest, to the nearest centimeter. The cloth's outline is only tested.
 - The dry length is the number of centimeters of the path that are under at least one shelter. So
   overlaps count once, shelter off the path counts for nothing, and 100% means all of it.
-- The dry stretches cover just those centimeters, and the list that pocks are placed from has just
-  the others. Drawing them is only tested.
+- The percentage is rounded down, and a star is earned just when it meets that star's goal. A throw
+  beats another only by keeping more dry.
+- The report's sum is right: all the shelter, less what's off the path, less overlaps, is the dry
+  length. The dry stretches cover just the dry centimeters, and the list that pocks are placed from
+  has just the others. Showing and drawing these is only tested.
 
 ### Only tested
 
-- Children leave along their parent's ribs, when and where it opens.
-- An umbrella opens at its highest point, its hub passes through nothing, and a family is at rest
-  within twenty seconds. These are tried on generated throws.
-- The dry length equals a second count, which follows single drops down to the canopies.
+Generated throws on all eight jobs are judged by a model that shares no code with the rules:
+
+- Each centimeter is scored dry just when a single drop that's bound for it is stopped by cloth.
+- Hubs and open shafts keep out of the props as the rules above say, and no canopy is underground.
+- Every umbrella at rest, open or shut, hangs by its shaft or is within the gap given above of
+  something under it.
+
+Other tests check that:
+
+- An umbrella opens at its highest point, children fly along the ribs, and a family is at rest
+  within twenty seconds.
 - Three stars can be earned on every job.
-- The page: aiming by mouse, finger and keys, canceled drags, interrupted throws, the report's figures, the drawn
-  rain, pocks and dry stretches, saved throws in two tabs, links, and fitting a phone.
+- Each prop is drawn to within 7 cm of its solid parts' sides, and the rain waits for the last
+  umbrella to land.
+- The page works: aiming by mouse, finger and keys, canceled drags, interrupted throws, the report's
+  figures and chart, the drawn rain, pocks and dry stretches, saved throws in two tabs, links, and
+  fitting a phone.
+
+### Checked as it runs
+
+A throw from a link or from the browser's storage is refused if it's beyond the sliders' limits. It
+isn't proved that working out a throw always ends, or that it never panics.
 
 Nothing checks how the sounds sound.
 
 ## The code
 
-- site/src/rules/ has the rules, with no vars or views. `Outcome(site, throw)` works out a whole throw.
+- site/src/rules/ has the rules, with no vars or views. `Outcome(site, throw)` works out a whole
+  throw. model.tests there is the tests' own geometry, and has to stay apart from the code that it
+  judges.
+- proofs/ has the proofs that took a long search, which `stet prove` saves.
 - site/src/game.stet plays an outcome back, and progress.stet keeps the best throws.
 - site/src/scene/ draws the picture, and the other files in site/src/ are the controls around it.
 
