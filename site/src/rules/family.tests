@@ -104,3 +104,13 @@ test "in the chart, each has a seat of its own below its parent's" (job: Job, th
     expect (seats[at] % 2 == 0) == (birth.side == :left)
   }
 }
+
+test "one whose hub clears a lamp, but whose shaft doesn't, stays shut and releases none" {
+  // Its hub would pass just over the lamp's head, and its shaft through it.
+  passing = Family(Job.lamp.site(), Throw { angle: 47, strength: 83, spin: 25 })
+  expect passing.members.map(member => member.climb.opens) == [false]
+
+  // It would reach its top with its handle already in the lamp.
+  snagged = Family(Job.detour.site(), Throw { angle: 51, strength: 83, spin: -10 })
+  expect snagged.members.map(member => member.climb.opens) == [false]
+}
