@@ -48,6 +48,22 @@ fn point_of(pose: Pose, generation: Int, right: F64, up: F64) -> Vector {
 
 pub fn handle(pose: Pose, generation: Int) -> Vector { point_of(pose, generation, 0.0, -0.6) }
 
+pub fn tip(pose: Pose, generation: Int) -> Vector { point_of(pose, generation, 0.0, 0.42) }
+
+// Whether a shut umbrella touches anything as it goes from one pose to another. Its tip, hub and
+// handle at both poses are the corners of the area that it sweeps, and no prop fits inside that.
+pub fn strikes(blocks: [Block], from: Pose, to: Pose, generation: Int) -> Bool {
+  lines = [
+    (tip(from, generation), handle(from, generation)),
+    (tip(to, generation), handle(to, generation)),
+    (tip(from, generation), tip(to, generation)),
+    (from.hub, to.hub),
+    (handle(from, generation), handle(to, generation)),
+  ]
+
+  lines.any(((a, b)) => touches_anything(blocks, a, b))
+}
+
 // The cloth is half an ellipse, in 18 straight panels.
 pub fn cloth(pose: Pose, generation: Int) -> List<Vector> {
   List.filled_by(19, i => {

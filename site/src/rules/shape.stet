@@ -18,6 +18,11 @@ pub const dome_height = 0.36
 // The handle ends this far below the hub, as a share of the canopy's width.
 pub const shaft_length = 0.6
 
+// The tip is this far above the hub, as a share of the canopy's width.
+pub const tip_height = 0.42
+
+pub fn tip_offset(width: F64) -> Vector { Vector { y: tip_height * width } }
+
 pub fn handle_offset(width: F64) -> Vector { Vector { y: -shaft_length * width } }
 
 // Points along the canopy from one rim to the other, as offsets from the hub.

@@ -38,6 +38,15 @@ spec fn Umbrella.hub_stays_clear(self, blocks: [Block]) -> Bool {
   }
 }
 
+// From its launch until it opens, no part of it between its tip and its handle is in anything.
+spec fn Umbrella.opens_untouched(self, blocks: [Block]) -> Bool {
+  every tick in @launch_tick()..=@fate_tick() {
+    pose = @pose_at(tick)
+    is_clear(pose.hub, pose.place(shape.tip_offset(@width())), blocks)
+      and is_clear(pose.hub, pose.place(shape.handle_offset(@width())), blocks)
+  }
+}
+
 // Once it's open, every move that it makes leaves its shaft clear. So the only place where that can
 // be in a prop is where it opened.
 spec fn Umbrella.shaft_stays_clear(self, blocks: [Block]) -> Bool {
@@ -58,6 +67,7 @@ pub spec fn Umbrella.flew_in(self, wind: F64, blocks: [Block]) -> Bool {
     and @hub_stays_clear(blocks)
     and if @climb.opens {
       @launch.top_tick() == some(@climb.ticks)
+        and @opens_untouched(blocks)
         and @shaft_stays_clear(blocks)
         and @ends_held_up(blocks)
         and identical(@descent, descent.drift(@descent[0], @launch, @width(), wind, blocks))

@@ -63,6 +63,39 @@ test "so do those of throws that snag, land on a rim, or cover the path" {
   for job in Job.all { expect_sound_flights(job, job.foreman_throw) }
 }
 
+// Each flies on until the first step in which any part of it touches something, and opens only if
+// it gets to its top before that.
+fn expect_fair_strikes(job: Job, throw: Throw) {
+  blocks = job.site().blocks()
+  for member in Family(job.site(), throw).members {
+    for tick in 0..=member.climb.ticks {
+      (from, to) = (member.launch.pose_at(tick), member.launch.pose_at(tick + 1))
+      is_struck = model.strikes(blocks, from, to, member.generation)
+      if tick < member.climb.ticks {
+        expect not is_struck
+      } else if not member.climb.opens {
+        expect is_struck
+      }
+    }
+  }
+}
+
+test "a shut one is stopped just when any part of it touches something" (job: Job, throw: Throw) {
+  expect_fair_strikes(job, throw)
+}
+
+// A generated throw seldom comes close to a prop.
+test "so are those of a fan of throws at the tallest props" {
+  job = each(Job.lamp, :seaside, :detour, :avenue, :mile)
+  for angle in 15..70 by 4 {
+    for strength in 60..=100 by 10 {
+      for spin in [-45, 10] {
+        expect_fair_strikes(job, Throw.nearest(angle, strength, spin))
+      }
+    }
+  }
+}
+
 // The members that open with the shaft already across a prop.
 fn snagged(job: Job, throw: Throw) -> List<Umbrella> {
   blocks = job.site().blocks()

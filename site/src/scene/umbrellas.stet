@@ -86,7 +86,7 @@ pub view UmbrellaPicture(generation: Int, pose: Pose, openness: F64) {
     class="umbrella generation-{generation}"
     transform="translate({point(pose.hub)}) rotate({pose.tilt.round_to(1)}) scale({shape.width_of(generation) / 100.0})"
   >
-    <path class="shaft" d="M0 {-dome - 6.0}V{shaft - 12.0}"/>
+    <path class="shaft" d="M0 {-shape.tip_height * 100.0}V{shaft - 12.0}"/>
     <path class="handle" d="M0 {shaft - 14.0}v8a6 6 0 0 1-12 0"/>
     <g transform="translate(0 {-dome}) scale({0.15 + 0.85 * openness} {1.8 - 0.8 * openness}) translate(0 {dome})">
       <path
