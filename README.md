@@ -24,14 +24,14 @@ The brief is SPEC.md. Where it's silent, this page has decided:
 
 - A child that's flung level or downward has no top to its flight, so it dives and never opens.
 - Only an open canopy stops the rain. Posts, barrows, signs and shut umbrellas give no shelter.
-- Umbrellas don't collide with each other. A shut one strikes things with its hub. An open one meets
-  them with its shaft, and perches on them or slides down their sides. Its cloth folds round a prop,
-  but can't sink into the ground, so one that comes down on its side lands on its rim.
-- One that opens with its shaft already across a prop hangs where it opened, unless its very first
-  move takes the shaft clear. It releases its children and gives shelter like any other. At no other
-  time is an open umbrella's shaft in a prop.
-- Every other umbrella comes to rest on the ground or a prop. It stops at the last tick before it
-  would touch, which leaves a gap of under 4 cm if it's open, and under 16 cm if it's shut.
+- Umbrellas don't collide with each other. A shut one strikes things with any part of the line from
+  its tip to its handle, so a child that's released across a prop has struck it. Once it's struck,
+  it falls by its hub alone.
+- An open one meets things with its shaft, and perches on them or slides down their sides. Its cloth
+  folds round a prop, but can't sink into the ground, so one that comes down on its side lands on
+  its rim.
+- Every umbrella comes to rest on the ground or a prop. It stops at the last tick before it would
+  touch, which leaves a gap of under 4 cm if it's open, and under 16 cm if it's shut.
 - The rain waits until every umbrella is at rest. Nothing in a flight is random.
 - The dry length is in whole centimeters, and its percentage is rounded down.
 - A drag that the browser cancels, as it does for a pinch, puts the aim back. Changing jobs ends a
@@ -51,13 +51,15 @@ The family:
 - A child leaves its parent's hub at the tick when that opens, tilted 42° to its own side. Turning
   that tilt into a direction of flight is only tested.
 - An umbrella opens at most once: one that's open stays open, and one that's struck stays shut.
-- It opens if, and only if, it's launched upward and every step to the top of its flight is clear.
-  Working out where those steps and that top are is only tested.
+- It opens if, and only if, it's launched upward and touches nothing on the way to the top of its
+  flight: not in a step of its tip, hub or handle, nor with the line between them at any tick.
+  Working out where those points and that top are is only tested.
 
 What umbrellas touch:
 
-- No step of any hub touches the ground or a prop. Once an umbrella is open, nor does any step of
-  its handle, and each step ends with the whole shaft clear. Finding the handle is only tested.
+- No step of any hub touches the ground or a prop. An umbrella that opens has its whole shaft clear
+  at every tick, from its launch to its rest, and no step of its handle touches anything. Finding
+  the handle is only tested.
 - A step or a shaft counts as touching a prop if it goes a hundredth of a millimeter into it, and
   doesn't if it misses by more than a rounding error. That's proved within 100 m of the truck, and
   the first half only for a line that's at least a tenth of a millimeter long. That a prop is solid
@@ -86,9 +88,9 @@ The score:
 Generated throws on all eight jobs are judged by a model that shares no code with the rules:
 
 - Each centimeter is scored dry just when a single drop that's bound for it is stopped by cloth.
-- Hubs and open shafts keep out of the props as the rules above say, and no canopy is underground.
-- Every umbrella at rest, open or shut, hangs by its shaft or is within the gap given above of
-  something under it.
+- A shut umbrella is stopped just when it touches something. Hubs and open shafts keep out of the
+  props, and no canopy is underground.
+- Every umbrella at rest, open or shut, is within the gap given above of something under it.
 
 Other tests check that:
 

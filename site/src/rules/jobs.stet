@@ -8,11 +8,11 @@ import ./throw { Throw }
 pub table Job | title: Str         | goals: (Int, Int, Int) | foreman_throw: Throw {
   garden      | "The Garden Path"  | (55, 75, 92)           | throw(53, 77, 25)
   school      | "The School Run"   | (60, 80, 92)           | throw(43, 76, 0)
-  lamp        | "Mind the Lamp"    | (55, 72, 86)           | throw(47, 83, 25)
+  lamp        | "Mind the Lamp"    | (55, 72, 86)           | throw(52, 85, 25)
   seaside     | "The Seafront"     | (55, 75, 90)           | throw(60, 97, 0)
   barrows     | "Barrow Row"       | (60, 82, 94)           | throw(32, 80, -25)
   detour      | "The Detour"       | (55, 74, 88)           | throw(60, 83, -20)
-  avenue      | "Lamplight Avenue" | (40, 55, 68)           | throw(50, 92, 25)
+  avenue      | "Lamplight Avenue" | (40, 55, 68)           | throw(59, 90, 0)
   mile        | "The Long Pour"    | (60, 78, 89)           | throw(23, 88, -10)
 }
 

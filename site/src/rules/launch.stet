@@ -1,6 +1,7 @@
 // A furled umbrella's flight, from when it's thrown or flung until it opens or strikes something.
 import ./geometry { Block, Pose, Vector }
 import ./ground { is_clear }
+import ./shape
 
 pub const ticks_per_second = 60.0
 
@@ -38,31 +39,52 @@ pub fn Launch.pose_at(self, tick: Int) -> Pose {
   Pose { hub: @from + @velocity * seconds - fall, tilt: tilt + @spin * seconds }
 }
 
-// Whether it gets from this tick to the next without touching anything.
-pub fn Launch.is_clear_after(self, tick: Size, blocks: [Block]) -> Bool {
-  claim result == is_clear(@pose_at(tick).hub, @pose_at(tick + 1).hub, blocks)
+// Whether it gets from this tick to the next without touching anything, anywhere from its tip to
+// its handle. The first pose counts too, since a child may be released across a prop.
+pub fn Launch.is_clear_after(self, tick: Size, width: F64, blocks: [Block]) -> Bool {
+  // The claims on a flight's fate go by this answer, so this says that nothing else can stop it.
+  spec here = @pose_at(tick)
+  spec next = @pose_at(tick + 1)
+  claim result
+    == (is_clear(here.hub, next.hub, blocks)
+      and every end in [shape.tip_offset(width), shape.handle_offset(width)] {
+        is_clear(here.hub, here.place(end), blocks)
+          and is_clear(here.place(end), next.place(end), blocks)
+          and is_clear(next.hub, next.place(end), blocks)
+      })
 
-  is_clear(@pose_at(tick).hub, @pose_at(tick + 1).hub, blocks)
+  (from, to) = (@pose_at(tick), @pose_at(tick + 1))
+  is_clear(from.hub, to.hub, blocks)
+    and sweeps_clear(from, to, shape.tip_offset(width), blocks)
+    and sweeps_clear(from, to, shape.handle_offset(width), blocks)
 }
 
-pub spec fn reaches_top(launch: Launch, blocks: [Block]) -> Bool {
+// Whether the part from the hub to this end is clear in both poses, and the end is on its way.
+fn sweeps_clear(from: Pose, to: Pose, end: Vector, blocks: [Block]) -> Bool {
+  (before, after) = (from.place(end), to.place(end))
+  is_clear(from.hub, before, blocks)
+    and is_clear(before, after, blocks)
+    and is_clear(to.hub, after, blocks)
+}
+
+pub spec fn reaches_top(launch: Launch, width: F64, blocks: [Block]) -> Bool {
   top = launch.top_tick() else return false
-  every tick in 0..top { launch.is_clear_after(tick, blocks) }
+  every tick in 0..top { launch.is_clear_after(tick, width, blocks) }
 }
 
 // How a furled flight ends, and how many ticks it took.
 pub data Climb { ticks: Size, opens: Bool }
 
-pub fn Launch.climb(self, blocks: [Block]) -> Climb {
-  claim result.opens == reaches_top(self, blocks)
+pub fn Launch.climb(self, width: F64, blocks: [Block]) -> Climb {
+  claim result.opens == reaches_top(self, width, blocks)
   claim if result.opens { @top_tick() == some(result.ticks) }
-  claim if not result.opens { not @is_clear_after(result.ticks, blocks) }
-  claim every tick in 0..result.ticks { @is_clear_after(tick, blocks) }
+  claim if not result.opens { not @is_clear_after(result.ticks, width, blocks) }
+  claim every tick in 0..result.ticks { @is_clear_after(tick, width, blocks) }
 
   top = @top_tick()
   var ticks: Size = 0
   while top != some(ticks) {
-    if not @is_clear_after(ticks, blocks) { return Climb { ticks, opens: false } }
+    if not @is_clear_after(ticks, width, blocks) { return Climb { ticks, opens: false } }
     ticks += 1
   }
 

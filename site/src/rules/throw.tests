@@ -1,6 +1,6 @@
 test "aiming at where a throw opens gives that throw back" (throw: Throw) {
   first = throw.launch()
-  expect Throw.opening_at(first.pose_at(first.climb([]).ticks).hub, throw.spin) == throw
+  expect Throw.opening_at(first.pose_at(first.climb(170.0, []).ticks).hub, throw.spin) == throw
 }
 
 test "a target that can't be reached gives a throw at the limits" {

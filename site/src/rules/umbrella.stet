@@ -47,8 +47,7 @@ spec fn Umbrella.opens_untouched(self, blocks: [Block]) -> Bool {
   }
 }
 
-// Once it's open, every move that it makes leaves its shaft clear. So the only place where that can
-// be in a prop is where it opened.
+// Once it's open, every move that it makes leaves its shaft clear.
 spec fn Umbrella.shaft_stays_clear(self, blocks: [Block]) -> Bool {
   every tick in @fate_tick()..@rest_tick() {
     shaft_gets_clear(@pose_at(tick), @pose_at(tick + 1), @width(), blocks)
@@ -63,7 +62,7 @@ spec fn Umbrella.ends_held_up(self, blocks: [Block]) -> Bool {
 pub spec fn Umbrella.flew_in(self, wind: F64, blocks: [Block]) -> Bool {
   opaque
 
-  @climb.opens == reaches_top(@launch, blocks)
+  @climb.opens == reaches_top(@launch, @width(), blocks)
     and @hub_stays_clear(blocks)
     and if @climb.opens {
       @launch.top_tick() == some(@climb.ticks)
@@ -72,7 +71,7 @@ pub spec fn Umbrella.flew_in(self, wind: F64, blocks: [Block]) -> Bool {
         and @ends_held_up(blocks)
         and identical(@descent, descent.drift(@descent[0], @launch, @width(), wind, blocks))
     } else {
-      not @launch.is_clear_after(@climb.ticks, blocks)
+      not @launch.is_clear_after(@climb.ticks, @width(), blocks)
         and identical(@descent, descent.tumble(@descent[0], @launch, blocks))
     }
 }
@@ -88,10 +87,11 @@ pub fn Umbrella.new(
   claim identical(result.launch, launch)
   claim result.flew_in(wind, blocks)
 
-  climb = launch.climb(blocks)
+  width = shape.width_of(generation)
+  climb = launch.climb(width, blocks)
   pose = launch.pose_at(climb.ticks)
   poses = if climb.opens {
-    descent.drift(pose, launch, shape.width_of(generation), wind, blocks)
+    descent.drift(pose, launch, width, wind, blocks)
   } else {
     descent.tumble(pose, launch, blocks)
   }
@@ -105,7 +105,7 @@ pub fn Umbrella.new(
 
   // So each step is either one that the climb checked, or one that the descent did.
   prove every tick in umbrella.launch_tick()..umbrella.fate_tick() {
-    launch.is_clear_after(tick - umbrella.launch_tick(), blocks)
+    launch.is_clear_after(tick - umbrella.launch_tick(), width, blocks)
       and is_clear(umbrella.pose_at(tick).hub, umbrella.pose_at(tick + 1).hub, blocks)
   }
 

@@ -2,7 +2,6 @@
 import ./family { Family }
 import ./jobs { Job }
 import ./model
-import ./rain
 import ./throw { Throw }
 
 fn is_shaft_in_something(member: Umbrella, tick: Int, blocks: [Block]) -> Bool {
@@ -16,13 +15,12 @@ fn cloth_height(member: Umbrella, tick: Int) -> F64 {
 }
 
 fn expect_a_sound_drift(member: Umbrella, blocks: [Block]) {
-  for tick in member.fate_tick()..member.rest_tick() {
-    expect not is_shaft_in_something(member, tick + 1, blocks)
-    expect cloth_height(member, tick + 1) > 0.0
+  for tick in member.fate_tick()..=member.rest_tick() {
+    expect not is_shaft_in_something(member, tick, blocks)
+    expect cloth_height(member, tick) > 0.0
   }
 
-  // Unless it hangs by its shaft, it's within a tick's fall of what holds it, at 200 cm a second.
-  if is_shaft_in_something(member, member.rest_tick(), blocks) { return }
+  // It's within a tick's fall of what holds it, at 200 cm a second.
   rest = member.rest_pose()
   room = model.room_below(blocks, rest.hub, model.handle(rest, member.generation))
   expect min(room, cloth_height(member, member.rest_tick())) <= 200.0 / 60.0
@@ -56,7 +54,7 @@ test "each keeps out of the props, and comes to rest on something" (job: Job, th
   expect_sound_flights(job, throw)
 }
 
-test "so do those of throws that snag, land on a rim, or cover the path" {
+test "so do those of throws that graze a lamp, land on a rim, or cover the path" {
   expect_sound_flights(:avenue, Throw { angle: 16, strength: 81, spin: -102 })
   expect_sound_flights(:lamp, Throw { angle: 22, strength: 62, spin: -75 })
   expect_sound_flights(:detour, Throw { angle: 36, strength: 89, spin: 114 })
@@ -94,26 +92,4 @@ test "so are those of a fan of throws at the tallest props" {
       }
     }
   }
-}
-
-// The members that open with the shaft already across a prop.
-fn snagged(job: Job, throw: Throw) -> List<Umbrella> {
-  blocks = job.site().blocks()
-  Family(job.site(), throw).members.filter(member => {
-    member.climb.opens and is_shaft_in_something(member, member.fate_tick(), blocks)
-  })
-}
-
-test "one that opens with its shaft across a prop hangs there, and still gives shelter" {
-  hanging = snagged(:avenue, Throw { angle: 16, strength: 81, spin: -102 })
-  expect hanging.map(member => member.generation) == [2, 3]
-  for member in hanging {
-    expect member.rest_pose() == member.launch.pose_at(member.climb.ticks)
-    expect (rain.shelter(member, -0.35)?.length() else 0) > 40
-  }
-}
-
-test "unless its very first move takes the shaft clear" {
-  [freed] = snagged(:lamp, Throw { angle: 22, strength: 62, spin: -75 }) else panic("there's one")
-  expect freed.rest_pose().hub.y < freed.pose_at(freed.fate_tick()).hub.y - 100.0
 }

@@ -4,13 +4,14 @@ import ../format { point }
 import ../rules/geometry { Vector }
 import ../rules/ground { Site }
 import ../rules/launch { Launch }
+import ../rules/shape
 import ../rules/throw { Throw }
 import ../rules/umbrella { Side, fling }
 import ./umbrellas { UmbrellaPicture, arc }
 
 pub view Sights(site: Site, aim: Throw, has_tip: Bool) {
   first = aim.launch()
-  climb = first.climb(site.blocks())
+  climb = first.climb(shape.width_of(1), site.blocks())
   end = first.pose_at(climb.ticks)
 
   <g class="sights">
@@ -20,6 +21,7 @@ pub view Sights(site: Site, aim: Throw, has_tip: Bool) {
       for side in Side.all { <RibArrow child={fling(first, 1, end, side)}/> }
       <circle class="knob" transform="translate({point(end.hub)})" r="13"/>
     } else {
+      <g class="ghost"><UmbrellaPicture generation={1} pose={end} openness={0.0}/></g>
       <path class="blocked" transform="translate({point(end.hub)})" d="M-18-18l36 36m0-36l-36 36"/>
     }
     if has_tip {

@@ -44,6 +44,10 @@ test "the sights warn of a strike, and of a rib that points down" {
   helpers.choose_job(tab, 3)
   helpers.aim(tab, 30, 80, 0)
   expect tab.count(css(".blocked")) == 1 and tab.count(css(".rib")) == 0
+
+  // Here only the shaft would hit the lamp, and the shut umbrella is drawn to show that.
+  helpers.aim(tab, 47, 83, 25)
+  expect tab.count(css(".blocked")) == 1 and tab.count(css(".sights .ghost")) == 1
 }
 
 fn is_zoomed_out(tab: BrowserTab) -> Bool {
