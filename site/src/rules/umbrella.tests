@@ -93,3 +93,14 @@ test "so are those of a fan of throws at the tallest props" {
     }
   }
 }
+
+test "one that slides off a lamp on its side doesn't swing its handle through the pole" {
+  blocks = Job.avenue.site().blocks()
+  first = Family(Job.avenue.site(), Throw { angle: 53, strength: 62, spin: -120 }).members[0]
+  expect first.climb.opens
+  for tick in first.fate_tick()..first.rest_tick() {
+    (from, to) = (first.pose_at(tick), first.pose_at(tick + 1))
+    halfway = Pose { hub: (from.hub + to.hub) / 2.0, tilt: (from.tilt + to.tilt) / 2.0 }
+    expect not model.touches_anything(blocks, halfway.hub, model.handle(halfway, 1))
+  }
+}
