@@ -24,6 +24,12 @@ pub spec fn shaft_gets_clear(from: Pose, to: Pose, width: F64, blocks: [Block]) 
     and is_clear(to.hub, handle_of(to, width), blocks)
 }
 
+// A handle swings in an arc, but it's the straight line between two ticks that's checked. In a turn
+// of 15°, the longest shaft's arc is less than a centimeter from that line.
+pub spec fn turns_gently(from: Pose, to: Pose) -> Bool {
+  not (to.tilt < from.tilt - 15.0 or to.tilt > from.tilt + 15.0)
+}
+
 // If it fell straight down in this tick after opening, its shaft would touch something or its cloth
 // would touch the ground. The prover can't follow `exp`, so the length of that fall is only tested.
 pub spec fn is_held_up(pose: Pose, tick: Int, width: F64, blocks: [Block]) -> Bool {
@@ -35,6 +41,7 @@ pub spec fn is_held_up(pose: Pose, tick: Int, width: F64, blocks: [Block]) -> Bo
 pub fn drift(opened: Pose, launch: Launch, width: F64, wind: F64, blocks: [Block]) -> List<Pose> {
   claim result.size > 0 and identical(result[0], opened)
   claim every i in 1..result.size { shaft_gets_clear(result[i - 1], result[i], width, blocks) }
+  claim every i in 1..result.size { turns_gently(result[i - 1], result[i]) }
   claim is_held_up(result[result.size - 1], result.size, width, blocks)
 
   lean = (launch.spin * lean_per_spin).clamp(-steepest_lean, steepest_lean)

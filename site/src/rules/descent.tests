@@ -1,3 +1,6 @@
+import random
+import ./model
+
 const start = Pose { hub: Vector { x: 500.0, y: 460.0 } }
 const still = Launch { from: Vector {}, velocity: Vector {} }
 
@@ -33,6 +36,20 @@ test "one that slides down a post on its side lands on its rim" {
   post = Block { left: 500.01, right: 516.0, top: 500.0 }
   landed = rest(drift(on_its_side, still, 100.0, 100.0, [post]))
   expect landed.tilt == 90.0 and 50.0 < landed.hub.y < 54.0
+}
+
+test "however it opens beside a post, its shaft doesn't swing into it" (seed: u32) {
+  var rng = random.new(seed)
+  for _ in 0..40 {
+    opened = Pose { ..start, tilt: F64(rng.between(-230, 230)) }
+    left = F64(rng.between(390, 600))
+    blocks = [Block { left, right: left + 16.0, top: F64(rng.between(300, 600)) }]
+    if model.touches_anything(blocks, opened.hub, model.handle(opened, 1)) { continue }
+    poses = drift(opened, still, 170.0, F64(rng.between(-75, 75)), blocks)
+    for i in 1..poses.size {
+      expect not model.swings_into(blocks, poses[i - 1], poses[i], 1)
+    }
+  }
 }
 
 test "spin leaves it leaning the same way" {

@@ -64,6 +64,22 @@ pub fn strikes(blocks: [Block], from: Pose, to: Pose, generation: Int) -> Bool {
   lines.any(((a, b)) => touches_anything(blocks, a, b))
 }
 
+// Whether a shaft goes more than a centimeter into a block as it swings from one pose to another.
+pub fn swings_into(blocks: [Block], from: Pose, to: Pose, generation: Int) -> Bool {
+  for eighths in 1..8 {
+    share = F64(eighths) / 8.0
+    hub = from.hub + (to.hub - from.hub) * share
+    end = handle(Pose { hub, tilt: from.tilt + (to.tilt - from.tilt) * share }, generation)
+    for block in blocks {
+      (left, right) = (block.left + 1.0, block.right - 1.0)
+      core = Block { left, right, bottom: block.bottom + 1.0, top: block.top - 1.0 }
+      if touches(core, hub, end) { return true }
+    }
+  }
+
+  false
+}
+
 // The cloth is half an ellipse, in 18 straight panels.
 pub fn cloth(pose: Pose, generation: Int) -> List<Vector> {
   List.filled_by(19, i => {
