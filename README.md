@@ -60,6 +60,8 @@ What umbrellas touch:
 - No step of any hub touches the ground or a prop. An umbrella that opens has its whole shaft clear
   at every tick, from its launch to its rest, and no step of its handle touches anything. Finding
   the handle is only tested.
+- An open umbrella turns by at most 15° in a tick. That its shaft then swings no more than a
+  centimeter into a prop between two ticks is only tested.
 - A step or a shaft counts as touching a prop if it goes a hundredth of a millimeter into it, and
   doesn't if it misses by more than a rounding error. That's proved within 100 m of the truck, and
   the first half only for a line that's at least a tenth of a millimeter long. That a prop is solid

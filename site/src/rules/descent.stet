@@ -15,6 +15,9 @@ const settling_seconds = 0.55
 const lean_per_spin = 0.3
 const steepest_lean = 24.0
 
+// In degrees a tick. One that has been sliding is behind in its sway, and catches up at this rate.
+const fastest_turn = 15.0
+
 spec fn handle_of(pose: Pose, width: F64) -> Vector { pose.place(shape.handle_offset(width)) }
 
 // Neither end of the shaft touches anything on the way, and nor does any of it when it gets there.
@@ -26,8 +29,8 @@ pub spec fn shaft_gets_clear(from: Pose, to: Pose, width: F64, blocks: [Block]) 
 
 // A handle swings in an arc, but it's the straight line between two ticks that's checked. In a turn
 // of 15°, the longest shaft's arc is less than a centimeter from that line.
-pub spec fn turns_gently(from: Pose, to: Pose) -> Bool {
-  not (to.tilt < from.tilt - 15.0 or to.tilt > from.tilt + 15.0)
+pub spec fn is_gentle_turn(from: F64, to: F64) -> Bool {
+  not (to < from - 15.0 or to > from + 15.0)
 }
 
 // If it fell straight down in this tick after opening, its shaft would touch something or its cloth
@@ -41,7 +44,7 @@ pub spec fn is_held_up(pose: Pose, tick: Int, width: F64, blocks: [Block]) -> Bo
 pub fn drift(opened: Pose, launch: Launch, width: F64, wind: F64, blocks: [Block]) -> List<Pose> {
   claim result.size > 0 and identical(result[0], opened)
   claim every i in 1..result.size { shaft_gets_clear(result[i - 1], result[i], width, blocks) }
-  claim every i in 1..result.size { turns_gently(result[i - 1], result[i]) }
+  claim every i in 1..result.size { is_gentle_turn(result[i - 1].tilt, result[i].tilt) }
   claim is_held_up(result[result.size - 1], result.size, width, blocks)
 
   lean = (launch.spin * lean_per_spin).clamp(-steepest_lean, steepest_lean)
@@ -51,9 +54,12 @@ pub fn drift(opened: Pose, launch: Launch, width: F64, wind: F64, blocks: [Block
       and identical(poses[0], opened)
       and identical(poses[poses.size - 1], pose)
 
+    invariant every i in 1..poses.size { is_gentle_turn(poses[i - 1].tilt, poses[i].tilt) }
+
     seconds = F64(poses.size) / ticks_per_second
     step = drift_velocity(seconds, launch.velocity.x, wind) / ticks_per_second
-    blown = Pose { hub: pose.hub + step, tilt: swaying_tilt(seconds, opened.tilt, lean, width) }
+    tilt = turn_toward(pose.tilt, swaying_tilt(seconds, opened.tilt, lean, width))
+    blown = Pose { hub: pose.hub + step, tilt }
     slid = Pose { ..pose, hub: pose.hub + Vector { y: step.y } }
     if can_move(pose, blown, width, blocks) {
       pose = blown
@@ -78,6 +84,14 @@ fn swaying_tilt(seconds: F64, opening_tilt: F64, lean: F64, width: F64) -> F64 {
   phase = seconds * 40.0 / width.sqrt()
   righting = (opening_tilt - lean) * (-seconds / settling_seconds).exp() * phase.cos()
   lean + righting + 9.0 * (-seconds / 4.0).exp() * phase.sin()
+}
+
+fn turn_toward(tilt: F64, goal: F64) -> F64 {
+  claim is_gentle_turn(tilt, result)
+
+  if goal < tilt - fastest_turn { return tilt - fastest_turn }
+  if goal > tilt + fastest_turn { return tilt + fastest_turn }
+  goal
 }
 
 // Only the shaft meets props, since the cloth folds round a post.
