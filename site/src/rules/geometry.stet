@@ -19,10 +19,6 @@ pub fn Pose.place(self, offset: Vector) -> Vector { @hub + offset.turned(@tilt) 
 
 pub data Block { left: F64, right: F64, bottom: F64 = 0.0, top: F64 }
 
-pub fn Block.padded(self, by: F64) -> Block {
-  Block { left: @left - by, right: @right + by, bottom: @bottom - by, top: @top + by }
-}
-
 // Whether any part of the line from `a` to `b` is in the block. Testing the whole line means that a
 // fast umbrella can't skip through a thin post between two ticks.
 pub fn Block.is_crossed_by(self, a: Vector, b: Vector) -> Bool {

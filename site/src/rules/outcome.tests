@@ -60,5 +60,8 @@ test "drops agree with the score of the foreman's throws" {
 }
 
 test "drops agree with the score of an umbrella that slides down a lamp on its side" {
-  expect_drops_to_agree(Job.detour.site(), Throw { angle: 36, strength: 89, spin: 114 })
+  (place, throw) = (Job.avenue.site(), Throw { angle: 51, strength: 60, spin: -120 })
+  first = Outcome(place, throw).family.members[0]
+  expect first.climb.opens and first.rest_pose().tilt < -90.0 and first.rest_pose().hub.y < 90.0
+  expect_drops_to_agree(place, throw)
 }

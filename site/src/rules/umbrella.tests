@@ -58,6 +58,7 @@ test "so do those of throws that graze a lamp, land on a rim, or cover the path"
   expect_sound_flights(:avenue, Throw { angle: 16, strength: 81, spin: -102 })
   expect_sound_flights(:lamp, Throw { angle: 22, strength: 62, spin: -75 })
   expect_sound_flights(:detour, Throw { angle: 36, strength: 89, spin: 114 })
+  expect_sound_flights(:avenue, Throw { angle: 51, strength: 60, spin: -120 })
   for job in Job.all { expect_sound_flights(job, job.foreman_throw) }
 }
 
