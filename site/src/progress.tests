@@ -1,4 +1,4 @@
-import test_tabs { BrowserTab, css, open_tab, wait }
+import test_tabs { BrowserTab, becomes_true, css, open_tab, wait }
 import ./helpers
 
 with test_tabs
@@ -54,4 +54,16 @@ test "a saved throw that isn't allowed is ignored" {
   tab.store(:local, "best-throws", `{"throws":{"garden":{"angle":45,"strength":9000,"spin":0}}}`)
   tab.reload()
   expect helpers.readings(tab) == ["45°", "65%", "none"] and tab.count(css(".best")) == 0
+}
+
+test "a throw is kept if the player moves on while the rain is falling" {
+  tab = open_tab("/")
+  tab.set_frame_rate(10)
+  helpers.aim(tab, 53, 77, 25)
+  tab.click("Throw")
+  expect becomes_true(15s, () => tab.count(css(".pock")) > 0)
+  helpers.choose_job(tab, 2)
+  expect tab_stars(tab, 1) == "3 stars" and tab_stars(tab, 2) == "0 stars"
+  helpers.choose_job(tab, 1)
+  expect helpers.readings(tab) == ["53°", "77%", "25°/s right"]
 }
