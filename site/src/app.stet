@@ -7,9 +7,13 @@ import ./game
 import ./help { Help }
 import ./job_bar { Briefing, Goals, JobTabs }
 import ./keys
+import ./progress
 import ./report { Report }
 import ./scene/stage { Stage }
 import ./sound { SoundButton }
+
+// The player can leave at any moment of a flight, so a throw is saved before it's played back.
+claim before Window.next_frame() { progress.record called }
 
 view Page() {
   <main on.keydown={keys.press(event)}>

@@ -1,5 +1,6 @@
 import test_tabs { BrowserTab, becomes_true, css, open_tab, wait }
 import ./helpers
+import ./rules/jobs { Job }
 
 with test_tabs
 
@@ -66,4 +67,63 @@ test "a throw is kept if the player moves on while the rain is falling" {
   expect tab_stars(tab, 1) == "3 stars" and tab_stars(tab, 2) == "0 stars"
   helpers.choose_job(tab, 1)
   expect helpers.readings(tab) == ["53°", "77%", "25°/s right"]
+}
+
+type Exit = skip | change_job | reload | hide_and_close
+data Turn { is_second_job: Bool, pick: Pick, seconds: Seconds, exit: Exit }
+type Pick = Int where 0 <= it < 4
+type Seconds = Int where 0 <= it <= 9
+type Turns = List<Turn> where 1 <= it.size <= 4
+
+// On the first two jobs, these range from no stars to three.
+const throws = [(85, 30, 0), (22, 80, 0), (53, 77, 25), (43, 76, 0)]
+
+test "a job's best is the best throw made on it, however each was left" (turns: Turns) {
+  set_time_limit(120s)
+  var tab = open_tab("/")
+  tab.click("Sound")
+  var bests: List<Int?> = [none, none]
+  for turn in turns {
+    job = if turn.is_second_job { Job.school } else { Job.garden }
+    (angle, strength, spin) = throws[turn.pick]
+    percent = Outcome(job.site(), Throw.nearest(angle, strength, spin)).percent()
+    bests[Int(job)] = max(bests[Int(job)] else 0, percent)
+
+    tab.set_frame_rate(10)
+    helpers.choose_job(tab, job.number())
+    helpers.aim(tab, angle, strength, spin)
+    tab.click("Throw")
+    wait(1s * turn.seconds)
+    match turn.exit {
+      :skip => if tab.is_visible("Skip") { tab.click("Skip") }
+      :change_job => helpers.choose_job(tab, 3)
+      :reload => tab.reload()
+      :hide_and_close => {
+        tab.hide()
+        tab.close()
+        tab = open_tab("/")
+      }
+    }
+
+    for i, best in bests {
+      helpers.choose_job(tab, i + 1)
+      expect tab.texts(css(".best")).first() == best.map(it => "Best {it}%")
+    }
+  }
+}
+
+test "the stars and the best don't give a throw's score away before its report" {
+  tab = open_tab("/")
+  tab.set_frame_rate(10)
+  helpers.throw_and_skip(tab, 22, 80, 0)
+  helpers.aim(tab, 53, 77, 25)
+  tab.click("Throw")
+  for awaited in [".member", ".pock"] {
+    expect becomes_true(15s, () => tab.count(css(awaited)) > 0)
+    expect tab.texts(css(".best")) == ["Best 88%"] and tab.count(css(".met")) == 2
+    expect tab_stars(tab, 1) == "2 stars"
+  }
+
+  tab.click("Skip")
+  expect tab.texts(css(".best")) == ["Best 99%"] and tab_stars(tab, 1) == "3 stars"
 }
