@@ -33,6 +33,8 @@ The brief is SPEC.md. Where it's silent, this page has decided:
 - Every umbrella comes to rest on the ground or a prop. It stops at the last tick before it would
   touch, which leaves a gap of under 4 cm if it's open, and under 16 cm if it's shut.
 - The rain waits until every umbrella is at rest. Nothing in a flight is random.
+- A throw counts from the moment that it's made, even if you change jobs or leave before it lands.
+  Only the throw is saved, and its score is worked out afresh.
 - The dry length is in whole centimeters, and its percentage is rounded down.
 - A drag that the browser cancels, as it does for a pinch, puts the aim back. Changing jobs ends a
   drag.
@@ -84,6 +86,8 @@ The score:
 - The report's sum is right: all the shelter, less what's off the path, less overlaps, is the dry
   length. The dry stretches cover just the dry centimeters, and the list that pocks are placed from
   has just the others. Showing and drawing these is only tested.
+- The page tries to save every throw before it plays back any of it. That the better throw is then
+  the one that's kept, and on the right job, is only tested.
 
 ### Only tested
 

@@ -20,12 +20,20 @@ pub var phase = Phase.aiming
 pub var outcome: Outcome? = none
 pub var tick = 0.0
 
+// The job's best before that throw.
+var earlier_best: Int? = none
+
 pub live site = @job.site()
 pub live whole_tick = @tick.floor().to_int_clamped(0, Int.max_value())
 pub live is_playing = @phase is :flying | :raining
 pub live is_wet = @phase is :raining | :scored
 
 fn starting_aim(chosen: Job) -> Throw { progress.best_throw(chosen) else first_aim }
+
+// A throw is saved as it's made, but mustn't give its score away while it's being played back.
+pub fn shown_best(of: Job) -> Int? {
+  if @is_playing and of == @job { @earlier_best } else { progress.best_percent(of) }
+}
 
 pub fn choose_job(chosen: Job) {
   if chosen == @job { return }
@@ -53,6 +61,9 @@ action play() {
   restart if running
 
   thrown = Outcome(@site, @aim)
+  @earlier_best = progress.best_percent(@job)
+  progress.record(@job, thrown)
+
   end = last_tick(thrown)
   @outcome = thrown
   @tick = 0.0
@@ -83,6 +94,5 @@ fn finish() {
   thrown = @outcome else return
   @tick = last_tick(thrown)
   @phase = :scored
-  progress.record(@job, thrown)
   sound.fanfare(@job.stars_for(thrown.percent()))
 }

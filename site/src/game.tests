@@ -52,7 +52,7 @@ test "moving a slider doesn't disturb a throw that's in the air" {
   expect (tab.attribute(css(".trail.generation-1"), "d") else "").ends_with(" 1204.4 -515.5")
 }
 
-test "changing jobs abandons a throw, and choosing the same job doesn't" {
+test "changing jobs ends a throw's playback, and choosing the same job doesn't" {
   tab = open_tab("/")
   tab.click("Throw")
   wait(1s)

@@ -2,7 +2,6 @@
 import widgets/tabs
 import ./format
 import ./game
-import ./progress
 import ./rules/family { most_umbrellas }
 import ./rules/jobs { Job }
 import ./stars { Stars }
@@ -17,7 +16,7 @@ pub view JobTabs() {
   >
     view label(job) {
       <span class="job-number"><span class="sr-only">"Job "</span>"{job.number()}"</span>
-      <span class="job-stars"><Stars count={progress.stars(job)}/></span>
+      <span class="job-stars"><Stars count={job.stars_for(game.shown_best(job) else 0)}/></span>
     }
   </tabs.Tabs>
 }
@@ -36,7 +35,7 @@ pub view Briefing() {
 }
 
 pub view Goals() {
-  best = progress.best_percent(game.job)
+  best = game.shown_best(game.job)
 
   <ul class="goals" aria-label="How much to keep dry">
     for i, goal in game.job.goal_list() key i {

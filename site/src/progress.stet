@@ -19,7 +19,7 @@ pub fn best_throw(job: Job) -> Throw? { @saved.value.throws.get(job.name) }
 
 pub fn best_percent(job: Job) -> Int? { @percents[Int(job)] }
 
-pub fn stars(job: Job) -> Int { job.stars_for(best_percent(job) else 0) }
+fn stars(job: Job) -> Int { job.stars_for(best_percent(job) else 0) }
 
 pub fn first_job_without_stars() -> Job { Job.all.first_where(job => stars(job) == 0) else :garden }
 

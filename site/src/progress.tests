@@ -29,14 +29,14 @@ test "after a reload, play goes on from the first job with no stars" {
   expect helpers.readings(tab) == ["53°", "77%", "25°/s right"]
 }
 
-test "an abandoned throw counts for neither job" {
+test "a throw that's left in the air counts for its own job, and not the next" {
   tab = open_tab("/")
   helpers.aim(tab, 53, 77, 25)
   tab.click("Throw")
   wait(1s)
   helpers.choose_job(tab, 2)
   wait(15s)
-  expect tab.count(css(".best")) == 0 and tab_stars(tab, 1) == "0 stars"
+  expect tab.count(css(".best")) == 0 and tab_stars(tab, 1) == "3 stars"
 }
 
 test "two tabs that throw at once keep the better throw" {
