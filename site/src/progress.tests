@@ -70,22 +70,21 @@ test "a throw is kept if the player moves on while the rain is falling" {
 }
 
 type Exit = skip | change_job | reload | hide_and_close
-data Turn { is_second_job: Bool, pick: Pick, seconds: Seconds, exit: Exit }
-type Pick = Int where 0 <= it < 4
-type Seconds = Int where 0 <= it <= 9
-type Turns = List<Turn> where 1 <= it.size <= 4
 
-// On the first two jobs, these range from no stars to three.
-const throws = [(85, 30, 0), (22, 80, 0), (53, 77, 25), (43, 76, 0)]
-
-test "a job's best is the best throw made on it, however each was left" (turns: Turns) {
-  set_time_limit(120s)
+// The throws are left as they set out, in the air, in the rain, and after their reports.
+test "a job's best is the best throw made on it, however each was left" {
+  (exit, seconds) = (each(Exit.skip, :change_job, :reload, :hide_and_close), each(0, 2, 6, 10))
   var tab = open_tab("/")
   tab.click("Sound")
   var bests: List<Int?> = [none, none]
-  for turn in turns {
-    job = if turn.is_second_job { Job.school } else { Job.garden }
-    (angle, strength, spin) = throws[turn.pick]
+  turns = [
+    (Job.garden, 22, 80, 0),
+    (Job.school, 43, 76, 0),
+    (Job.garden, 53, 77, 25),
+    (Job.garden, 85, 30, 0),
+  ]
+
+  for (job, angle, strength, spin) in turns {
     percent = Outcome(job.site(), Throw.nearest(angle, strength, spin)).percent()
     bests[Int(job)] = max(bests[Int(job)] else 0, percent)
 
@@ -93,8 +92,8 @@ test "a job's best is the best throw made on it, however each was left" (turns: 
     helpers.choose_job(tab, job.number())
     helpers.aim(tab, angle, strength, spin)
     tab.click("Throw")
-    wait(1s * turn.seconds)
-    match turn.exit {
+    wait(1s * seconds)
+    match exit {
       :skip => if tab.is_visible("Skip") { tab.click("Skip") }
       :change_job => helpers.choose_job(tab, 3)
       :reload => tab.reload()
