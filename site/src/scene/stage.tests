@@ -159,3 +159,13 @@ test "a canceled drag doesn't carry one job's aim over to another" {
   tab.cancel_touch()
   expect helpers.readings(tab) == ["45°", "65%", "none"]
 }
+
+test "pinching to look closer at a score leaves its report and its pocks" {
+  tab = open_touch_screen()
+  helpers.throw_and_skip(tab, 45, 80, 0)
+  pocks = tab.count(css(".pock"))
+  tab.finger_down(role(:img, "The building site"), 800.0, -200.0)
+  tab.finger_down(role(:img, "The building site"), 1000.0, -200.0, finger: 2)
+  tab.finger_move(role(:img, "The building site"), 1600.0, -200.0, finger: 2)
+  expect tab.count(css(".report")) == 1 and tab.count(css(".pock")) == pocks > 0
+}
