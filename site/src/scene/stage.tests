@@ -169,3 +169,38 @@ test "pinching to look closer at a score leaves its report and its pocks" {
   tab.finger_move(role(:img, "The building site"), 1600.0, -200.0, finger: 2)
   expect tab.count(css(".report")) == 1 and tab.count(css(".pock")) == pocks > 0
 }
+
+type Start = fresh | aimed | in_the_air | scored | aiming_again
+
+test "a touch that the browser cancels leaves the whole page as it was" {
+  (start, is_pinch) =
+    (each(Start.fresh, :aimed, :in_the_air, :scored, :aiming_again), each(false, true))
+  tab = open_touch_screen()
+  if start != :fresh { helpers.aim(tab, 45, 80, 0) }
+  if start is :in_the_air | :scored | :aiming_again { tab.click("Throw") }
+  if start is :scored | :aiming_again { tab.click("Skip") }
+  if start == :aiming_again { tab.type("Angle", "50") }
+  before = (tab.screen(), tab.attribute(css(".stage"), "class"), tab.count(css(".pock")))
+
+  tab.finger_down(role(:img, "The building site"), 800.0, -200.0)
+  if is_pinch {
+    tab.finger_down(role(:img, "The building site"), 1000.0, -200.0, finger: 2)
+    tab.finger_move(role(:img, "The building site"), 1600.0, -200.0, finger: 2)
+  } else {
+    tab.finger_move(role(:img, "The building site"), 1200.0, -500.0)
+    tab.cancel_touch()
+  }
+
+  expect (tab.screen(), tab.attribute(css(".stage"), "class"), tab.count(css(".pock"))) == before
+}
+
+test "canceling a drag doesn't disturb the report of a throw that was made during it" {
+  tab = open_touch_screen()
+  if each(false, true) { helpers.throw_and_skip(tab, 85, 30, 0) }
+  start_dragging(tab)
+  tab.press("t")
+  tab.press("t")
+  figures = tab.texts(css(".report dd"))
+  tab.cancel_touch()
+  expect figures.size == 4 and tab.texts(css(".report dd")) == figures
+}
