@@ -36,8 +36,8 @@ The brief is SPEC.md. Where it's silent, this page has decided:
 - A throw counts from the moment that it's made, even if you change jobs or leave before it lands.
   Only the throw is saved, and its score is worked out afresh.
 - The dry length is in whole centimeters, and its percentage is rounded down.
-- A drag that the browser cancels, as it does for a pinch, puts the aim back. Changing jobs ends a
-  drag.
+- A drag that the browser cancels, as it does for a pinch, puts back the aim, and the report if
+  there was one. Changing jobs ends a drag.
 
 ### Proved
 

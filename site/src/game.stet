@@ -51,6 +51,20 @@ pub fn set_aim(throw: Throw) {
   if @phase == :scored { @phase = :aiming }
 }
 
+// All that set_aim changes, so that a drag can be undone.
+pub type Checkpoint { aim: Throw, has_aimed: Bool, is_scored: Bool }
+
+pub fn checkpoint() -> Checkpoint {
+  Checkpoint { aim: @aim, has_aimed: @has_aimed, is_scored: @phase == :scored }
+}
+
+// The checkpoint has to be from this job. A throw that has been made since isn't affected.
+pub fn go_back_to(earlier: Checkpoint) {
+  @aim = earlier.aim
+  @has_aimed = earlier.has_aimed
+  if earlier.is_scored and @phase == :aiming { @phase = :scored }
+}
+
 pub fn throw_or_skip() {
   if not @is_playing { return play() }
   play.stop()

@@ -9,8 +9,8 @@ import ./rainfall { Damage, Rain, Ruler }
 import ./sights { Sights }
 import ./umbrellas { FamilyPicture, UmbrellaPicture }
 
-// A drag holds the camera still, and remembers the aim to go back to if the browser cancels it.
-data Drag { pointer: Int, zoom: F64, aim_before: Throw }
+// A drag holds the camera still, and remembers what to go back to if the browser cancels it.
+data Drag { pointer: Int, zoom: F64, before: game.Checkpoint }
 
 var drag: Drag? = none
 
@@ -36,7 +36,7 @@ fn start_drag(event: PointerEvent) {
   if event.button != 0 or game.is_playing { return }
 
   // A second finger takes over the first one's drag, so that a pinch leaves the aim as it was.
-  @drag = Drag { pointer: event.id, zoom: @zoom, aim_before: @drag?.aim_before else game.aim }
+  @drag = Drag { pointer: event.id, zoom: @zoom, before: @drag?.before else game.checkpoint() }
   follow_drag(event)
 }
 
@@ -49,7 +49,7 @@ fn follow_drag(event: PointerEvent) {
 fn end_drag(event: PointerEvent, is_canceled: Bool) {
   held = @drag else return
   if held.pointer != event.id { return }
-  if is_canceled { game.set_aim(held.aim_before) }
+  if is_canceled { game.go_back_to(held.before) }
   @drag = none
 
   // The drag took the focus, and giving it back lets Space make the throw.
