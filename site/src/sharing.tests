@@ -27,3 +27,9 @@ test "a damaged link says so, and leaves a game that can be played" {
   tab = open_tab("/?throw=detour_60_830")
   expect tab.is_visible("That link doesn't hold a throw.") and tab.is_visible("The Garden Path")
 }
+
+test "the notice that says to press Throw doesn't cover it" {
+  tab = open_tab("/?throw=detour_60_83_-20")
+  tab.resize(1366, 650)
+  expect not tab.bounding_box(css(".toast")).overlaps(tab.bounding_box(css("#throw")))
+}
