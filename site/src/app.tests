@@ -1,4 +1,4 @@
-import test_tabs { css, open_tab }
+import test_tabs { css, open_tab, wait }
 import ./helpers { choose_job, throw_and_skip }
 
 with test_tabs
@@ -32,4 +32,22 @@ test "nothing that a person does at random breaks the page" {
   tab = open_tab("/")
   tab.set_frame_rate(5)
   tab.run_random_steps(80)
+}
+
+// Phones both ways up, a tablet, laptops and a desktop.
+const windows = [
+  (340, 600), (390, 660), (667, 320), (844, 340), (932, 370), (768, 950), (1024, 600), (1366, 650),
+  (1280, 800), (1920, 950),
+]
+
+test "in any window, a notice covers none of the controls" {
+  (width, height) = windows[each(0..windows.size)]
+  tab = open_tab("/?throw=detour_60_83_-20")
+  tab.resize(width, height)
+  wait(1s)
+  notice = tab.bounding_box(css(".toast"))
+  expect 0.0 <= notice.y and notice.y + notice.height <= F64(height)
+  for control in tab.bounding_boxes(css(".masthead button, .job button, input")) {
+    expect not notice.overlaps(control)
+  }
 }
