@@ -57,6 +57,9 @@ main {
 
 .tools { display: flex }
 
+/* Notices go below the row of jobs, since their usual corner is where Throw is. */
+.toasts { --toasts-inset: 7.25rem 1rem auto auto }
+
 @media (max-width: 44rem) {
   main { padding-inline: 0.75rem }
   .masthead { gap: 0.3rem 0 }
