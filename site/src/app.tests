@@ -1,4 +1,4 @@
-import test_tabs { css, open_tab, wait }
+import test_tabs { BrowserTab, css, open_blank_tab, open_tab, wait }
 import ./helpers { choose_job, throw_and_skip }
 
 with test_tabs
@@ -50,4 +50,15 @@ test "in any window, a notice covers none of the controls" {
   for control in tab.bounding_boxes(css(".masthead button, .job button, input")) {
     expect not notice.overlaps(control)
   }
+}
+
+fn open_window(width: Int, height: Int, address: Str) -> BrowserTab {
+  tab = open_blank_tab()
+  tab.resize(width, height)
+  tab.visit(address)
+  tab
+}
+
+test "on a phone that's on its side, the picture doesn't fill the window" {
+  expect open_window(667, 320, "/").bounding_box(css(".stage")).height < 320.0
 }
