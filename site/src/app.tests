@@ -42,8 +42,7 @@ const windows = [
 
 test "in any window, a notice covers none of the controls" {
   (width, height) = windows[each(0..windows.size)]
-  tab = open_tab("/?throw=detour_60_83_-20")
-  tab.resize(width, height)
+  tab = open_window(width, height, "/?throw=detour_60_83_-20")
   wait(1s)
   notice = tab.bounding_box(css(".toast"))
   expect 0.0 <= notice.y and notice.y + notice.height <= F64(height)
@@ -61,4 +60,13 @@ fn open_window(width: Int, height: Int, address: Str) -> BrowserTab {
 
 test "on a phone that's on its side, the picture doesn't fill the window" {
   expect open_window(667, 320, "/").bounding_box(css(".stage")).height < 320.0
+}
+
+// A finger can't scroll the page by the picture, so it also needs what's left of the window.
+test "in any window, the whole picture and Throw can be seen together" {
+  (width, height) = windows[each(0..windows.size)]
+  tab = open_window(width, height, "/")
+  (picture, throw) = (tab.bounding_box(css(".stage")), tab.bounding_box(css("#throw")))
+  expect throw.y + throw.height - picture.y <= F64(height)
+  expect not tab.overflows_horizontally(css("html"))
 }
