@@ -50,7 +50,7 @@ main {
 .generation-5 { --cloth: #b044c9 }
 
 /* On a wide screen the report lies over the sky above the truck, where no umbrella can perch. */
-@media (min-width: 58rem) {
+@media (min-width: 58rem) and (height > 32rem) {
   .job { position: relative }
   .verdict { position: absolute; grid-area: 2 / 1 / 3 / 2; top: 0.7rem; left: 0.7rem; width: 17.5rem }
 }

@@ -23,7 +23,7 @@ p { flex: 1 1 22rem; margin: 0; color: var(--muted-foreground); font-size: 0.9re
 .best { font-weight: 700 }
 
 /* On a wide screen the goals lie on the earth under the truck. */
-@media (min-width: 58rem) {
+@media (min-width: 58rem) and (height > 32rem) {
   .goals { position: absolute; grid-area: 2 / 1 / 3 / 2; bottom: 0.6rem; left: 0.9rem; max-width: 22%; color: #fff6e6 }
 }
 

@@ -48,3 +48,8 @@ svg { display: block; width: 100%; touch-action: pinch-zoom }
 @media (max-width: 44rem) {
   .stage { margin-inline: -0.75rem; border-radius: 0 }
 }
+
+/* A finger can't scroll by the picture, so in a short window it leaves room for the controls. */
+@media (height <= 32rem) {
+  .stage { width: min(100%, (100svh - 7rem) * 1.98); margin-inline: auto; border-radius: 14px }
+}
