@@ -18,6 +18,15 @@ in Chromium.
     stet prove          # proves the claims
     stet release        # writes the site to site/dist
 
+## Open questions for the owner
+
+- Should a child that's flung level or downward open at once? Its launch is the top of its flight,
+  in a sense. Today it dives, which is what makes too much spin costly.
+- Should a barrow or a sign keep the concrete under it dry? Today only open canopies do.
+- Should cloth be solid? Today an open canopy can overlap a prop, and still shelters with all of
+  its width.
+- Should a throw from a friend's link earn you its stars? Today it does.
+
 ## The rules
 
 The brief is SPEC.md. Where it's silent, this page has decided:
@@ -26,15 +35,17 @@ The brief is SPEC.md. Where it's silent, this page has decided:
 - Only an open canopy stops the rain. Posts, barrows, signs and shut umbrellas give no shelter.
 - Umbrellas don't collide with each other. A shut one strikes things with any part of the line from
   its tip to its handle, so a child that's released across a prop has struck it. Once it's struck,
-  it falls by its hub alone.
+  it falls by its hub alone, so its ends may come to rest in a prop or the ground.
 - An open one meets things with its shaft, and perches on them or slides down their sides. Its cloth
   folds round a prop, but can't sink into the ground, so one that comes down on its side lands on
   its rim.
+- The thrower, the windsock and the barrows' handles are scenery, and umbrellas pass through them.
 - Every umbrella comes to rest on the ground or a prop. It stops at the last tick before it would
   touch, which leaves a gap of under 4 cm if it's open, and under 16 cm if it's shut.
 - The rain waits until every umbrella is at rest. Nothing in a flight is random.
 - A throw counts from the moment that it's made, even if you change jobs or leave before it lands.
-  Only the throw is saved, and its score is worked out afresh.
+  Only the throw is saved, and its score is worked out afresh. An aim that you haven't thrown isn't
+  kept when you change jobs or reload.
 - The dry length is in whole centimeters, and its percentage is rounded down.
 - A drag that the browser cancels, as it does for a pinch, puts back the aim, and the report if
   there was one. Changing jobs ends a drag.
@@ -87,7 +98,8 @@ The score:
   length. The dry stretches cover just the dry centimeters, and the list that pocks are placed from
   has just the others. Showing and drawing these is only tested.
 - The page tries to save every throw before it plays back any of it. That the better throw is then
-  the one that's kept, and on the right job, is only tested.
+  the one that's kept, and on the right job, is only tested. This proof rests on Stet's experimental
+  model of a page.
 
 ### Only tested
 
@@ -103,16 +115,18 @@ Other tests check that:
 - An umbrella opens at its highest point, children fly along the ribs, and a family is at rest
   within twenty seconds.
 - Three stars can be earned on every job.
-- Each prop is drawn to within 7 cm of its solid parts' sides, and the rain waits for the last
-  umbrella to land.
+- Each side of a prop's solid parts has something drawn within 7 cm of it, and the rain waits for
+  the last umbrella to land.
 - The page works: aiming by mouse, finger and keys, canceled drags, interrupted throws, the report's
   figures and chart, the drawn rain, pocks and dry stretches, saved throws in two tabs, links, and
-  fitting a phone.
+  fitting ten sizes of window, with notices clear of the controls.
 
 ### Checked as it runs
 
-A throw from a link or from the browser's storage is refused if it's beyond the sliders' limits. It
-isn't proved that working out a throw always ends, or that it never panics.
+A throw from a link or from the browser's storage is refused if it's beyond the sliders' limits. The
+page never saves such a throw, but if one is put there, every job starts afresh, and the old text is
+kept under "best-throws.unread". It isn't proved that working out a throw always ends, or that it
+never panics.
 
 Nothing checks how the sounds sound.
 
