@@ -20,12 +20,8 @@ in Chromium.
 
 ## Open questions for the owner
 
-- Should a child that's flung level or downward open at once? Its launch is the top of its flight,
-  in a sense. Today it dives, which is what makes too much spin costly.
-- Should a barrow or a sign keep the concrete under it dry? Today only open canopies do.
-- Should cloth be solid? Today an open canopy can overlap a prop, and still shelters with all of
-  its width.
-- Should a throw from a friend's link earn you its stars? Today it does.
+- Do the path's ends go in 10 cm steps, as the props' places do? Today they do. Finer steps could be
+  allowed later without breaking a link, and the reverse isn't true.
 
 ## The rules
 
@@ -49,6 +45,45 @@ The brief is SPEC.md. Where it's silent, this page has decided:
 - The dry length is in whole centimeters, and its percentage is rounded down.
 - A drag that the browser cancels, as it does for a pinch, puts back the aim, and the report if
   there was one. Changing jobs ends a drag.
+- A throw from a friend's link earns its stars.
+- The chart marks a shut umbrella as a dive if it was flung level or downward, whatever it then hit,
+  and otherwise as a strike. Either way, its star is drawn where it touched.
+- An open umbrella that rests with its hub beyond a side of the picture is counted at that side.
+
+### Your own site
+
+Yours holds one site, at first a copy of The Garden Path. While it's being edited, nothing aims or
+throws. A change that breaks one of these limits isn't made, and the page says why:
+
+- The path lies between 4.00 and 16.50 m, and is at least 3 m long.
+- Besides the truck, there are up to eight barrows, posts, lamps and signs, standing between 4.00
+  and 16.50 m. All but barrows have a height, from 1.00 to 6.50 m.
+- Places, heights and the path's ends go in 10 cm steps.
+- No two props' solid parts touch, the truck's included.
+- Wind is up to 1 m/s either way, in steps of 0.05. Rain slants up to 75 cm either way per meter of
+  fall, in steps of 5.
+- There are one to five generations.
+
+The maker's best throw is the par, once it scores at least 20%. The goals are 60%, 80% and all of
+par's percentage, rounded up. Without a par there are no goals, stars, Hint or Share.
+
+- Any change to the site clears its best and its last throw, and keeps the aim.
+- A drag is one change, which is made when it's let go. It changes nothing if it's canceled, or if
+  it's let go where it began or where it would break a limit.
+- Any other tab's site can be copied to Yours, after a confirmation. That always leaves Yours with
+  no best, even if it had the same site.
+
+### Challenges
+
+- Share on Yours copies a link with the site and its par throw. That opens the Challenge tab with
+  the aim 45/65/0, and goals that are worked out from that throw, and that no later throw moves.
+- If a throw keeps more centimeters dry than par, the report says by how much, and from then on
+  Share sends the best throw as par. Otherwise it passes the challenge on unchanged.
+- A later link replaces the challenge, and keeps its best only if the site is the same. The order in
+  which the props were added doesn't matter.
+- A link that's damaged, breaks a limit or has a par under 20% is refused, and changes nothing.
+- Yours, the challenge and their bests survive a reload. No link alters Yours, and nothing that's
+  done on either, nor damage to what's saved for them, alters the eight jobs' bests.
 
 ### Proved
 
