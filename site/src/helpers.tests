@@ -25,3 +25,13 @@ pub fn numbers(tab: BrowserTab, selector: Str, name: Str) -> List<Int> {
     text.to_int() else panic("{name} isn't a whole number")
   })
 }
+
+// The numbers in an attribute such as "M1 2L3 4" or "translate(1 2) rotate(3)".
+pub fn figures(text: Str?) -> List<F64> {
+  var spaced = ""
+  for c in (text else "").chars {
+    spaced.push_char(if c is '0'..='9' | '-' | '.' { c } else { ' ' })
+  }
+
+  spaced.words().list().filter_map(word => word.to_float())
+}

@@ -61,3 +61,20 @@ pub fn is_clear(a: Vector, b: Vector, blocks: [Block]) -> Bool {
 
   a.y > 0.0 and b.y > 0.0 and not blocks.any(block => block.is_crossed_by(a, b))
 }
+
+// Where a line that starts in the clear first meets the ground or a block, if it does.
+pub fn first_touch(a: Vector, b: Vector, blocks: [Block]) -> Vector? {
+  claim (result is none) == is_clear(a, b, blocks)
+  claim if result is some(point) { not is_clear(a, point, blocks) }
+
+  if is_clear(a, b, blocks) { return none }
+
+  // Halving the longest shaft this often leaves less than a hundredth of a millimeter.
+  var clear = a, touching = b
+  for _ in 0..20 {
+    middle = (clear + touching) / 2.0
+    if is_clear(a, middle, blocks) { clear = middle } else { touching = middle }
+  }
+
+  touching
+}

@@ -1,6 +1,6 @@
 // A furled umbrella's flight, from when it's thrown or flung until it opens or strikes something.
 import ./geometry { Block, Pose, Vector }
-import ./ground { is_clear }
+import ./ground { first_touch, is_clear }
 import ./shape
 
 pub const ticks_per_second = 60.0
@@ -65,6 +65,22 @@ fn sweeps_clear(from: Pose, to: Pose, end: Vector, blocks: [Block]) -> Bool {
   is_clear(from.hub, before, blocks)
     and is_clear(before, after, blocks)
     and is_clear(to.hub, after, blocks)
+}
+
+// Where it touches something between this tick and the next, if it does. Each line that's tried
+// starts from a point that the ones before it have found to be clear.
+pub fn Launch.touch_after(self, tick: Size, width: F64, blocks: [Block]) -> Vector? {
+  claim (result is none) == @is_clear_after(tick, width, blocks)
+
+  (from, to) = (@pose_at(tick), @pose_at(tick + 1))
+  (tip, handle) = (shape.tip_offset(width), shape.handle_offset(width))
+  first_touch(from.hub, from.place(tip), blocks)
+    else first_touch(from.hub, from.place(handle), blocks)
+    else first_touch(from.place(tip), to.place(tip), blocks)
+    else first_touch(from.place(handle), to.place(handle), blocks)
+    else first_touch(from.hub, to.hub, blocks)
+    else first_touch(to.hub, to.place(tip), blocks)
+    else first_touch(to.hub, to.place(handle), blocks)
 }
 
 pub spec fn reaches_top(launch: Launch, width: F64, blocks: [Block]) -> Bool {

@@ -37,6 +37,22 @@ pub fn room_below(blocks: [Block], a: Vector, b: Vector) -> F64 {
   room
 }
 
+// Whether a point is on the ground or the outline of a block, to within a tenth of a millimeter.
+pub fn is_on_a_surface(blocks: [Block], at: Vector) -> Bool {
+  at.y.abs() <= 0.01 or blocks.any(block => {
+    outside = max(max(block.left - at.x, at.x - block.right), max(block.bottom - at.y, at.y - block.top))
+    outside.abs() <= 0.01
+  })
+}
+
+// How far a point is from the line between a shut umbrella's handle and its tip.
+pub fn distance_from_shaft(pose: Pose, generation: Int, at: Vector) -> F64 {
+  (a, b) = (handle(pose, generation), tip(pose, generation))
+  (x, y) = (b.x - a.x, b.y - a.y)
+  share = (((at.x - a.x) * x + (at.y - a.y) * y) / (x * x + y * y)).clamp(0.0, 1.0)
+  (a.x + x * share - at.x).hypot(a.y + y * share - at.y)
+}
+
 const widths = [170.0, 134.0, 104.0, 80.0, 60.0]
 
 // The point that's so far to the right of the shaft and so far up it, in canopy widths.

@@ -123,6 +123,12 @@ pub fn Umbrella.rest_tick(self) -> Int { @fate_tick() + @descent.size - 1 }
 
 pub fn Umbrella.rest_pose(self) -> Pose { @descent[@descent.size - 1] }
 
+// Where it touched the ground or a prop, if it stayed shut. The blocks are those that it flew
+// among.
+pub fn Umbrella.touch(self, blocks: [Block]) -> Vector? {
+  if @climb.opens { none } else { @launch.touch_after(@climb.ticks, @width(), blocks) }
+}
+
 pub fn Umbrella.state_at(self, tick: Int) -> State {
   if tick < @launch_tick() { return :packed }
   if tick < @fate_tick() { return :furled }

@@ -62,6 +62,21 @@ test "so do those of throws that graze a lamp, land on a rim, or cover the path"
   for job in Job.all { expect_sound_flights(job, job.foreman_throw) }
 }
 
+// The place where it touched is on something, and no further from it than its ends go in a tick.
+fn expect_a_true_touch(member: Umbrella, blocks: [Block]) {
+  expect (member.touch(blocks) is none) == member.climb.opens
+  at = member.touch(blocks) else return
+  (ticks, generation) = (member.climb.ticks, member.generation)
+  (from, to) = (member.launch.pose_at(ticks), member.launch.pose_at(ticks + 1))
+  reach = max(
+    (model.tip(to, generation) - model.tip(from, generation)).length(),
+    (model.handle(to, generation) - model.handle(from, generation)).length(),
+  )
+
+  expect model.is_on_a_surface(blocks, at)
+  expect model.distance_from_shaft(from, generation, at) <= reach + 0.01
+}
+
 // Each flies on until the first step in which any part of it touches something, and opens only if
 // it gets to its top before that.
 fn expect_fair_strikes(job: Job, throw: Throw) {
@@ -76,6 +91,8 @@ fn expect_fair_strikes(job: Job, throw: Throw) {
         expect is_struck
       }
     }
+
+    expect_a_true_touch(member, blocks)
   }
 }
 

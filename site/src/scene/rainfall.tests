@@ -1,5 +1,5 @@
 import test_tabs { becomes_true, css, open_tab, wait }
-import ../helpers
+import ../helpers { figures }
 import ../rules/jobs { Job }
 import ../rules/throw { Throw }
 
@@ -39,16 +39,6 @@ test "aiming again stops the rain, and leaves the last throw to aim by" {
   expect tab.count(css(".aiming .member")) == 7 and tab.count(css(".ruler")) == 1
   tab.click("Throw")
   expect tab.count(css(".member")) == 1 and tab.count(css(".ruler")) == 0
-}
-
-// The numbers in an attribute such as "M1 2L3 4" or "translate(1 2) rotate(3)".
-fn figures(text: Str?) -> List<F64> {
-  var spaced = ""
-  for c in (text else "").chars {
-    spaced.push_char(if c is '0'..='9' | '-' | '.' { c } else { ' ' })
-  }
-
-  spaced.words().list().filter_map(word => word.to_float())
 }
 
 test "streaks slant with the rain, and reach the path only where it's wet" {

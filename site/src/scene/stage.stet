@@ -98,8 +98,10 @@ view Ground() {
 }
 
 view Umbrellas() {
+  live blocks = game.site.blocks()
+
   if game.outcome is some(outcome) {
     if game.is_wet { <Rain outcome={outcome}/> }
-    <g class="latest"><FamilyPicture family={outcome.family} tick={game.tick}/></g>
+    <g class="latest"><FamilyPicture family={outcome.family} blocks={@blocks} tick={game.tick}/></g>
   }
 }

@@ -1,19 +1,19 @@
 // The umbrellas, and the trails that they leave.
 import ../format { point }
 import ../rules/family { Family }
-import ../rules/geometry { Pose }
+import ../rules/geometry { Block, Pose }
 import ../rules/launch { Launch, ticks_per_second }
 import ../rules/shape
 import ../rules/umbrella { Umbrella }
 
 const opening_ticks = 16.0
 
-pub view FamilyPicture(family: Family, tick: F64) {
+pub view FamilyPicture(family: Family, blocks: List<Block>, tick: F64) {
   <g class="family">
     for i, member in family.members key i {
       <Trail member={member} tick={min(tick, F64(member.fate_tick()))}/>
     }
-    for i, member in family.members key i { <Member member={member} tick={tick}/> }
+    for i, member in family.members key i { <Member member={member} blocks={blocks} tick={tick}/> }
   </g>
 }
 
@@ -31,22 +31,24 @@ pub fn arc(launch: Launch, ticks: Int) -> Text {
   "M{point(launch.from)}Q{point(control)} {point(launch.pose_at(ticks).hub)}"
 }
 
-view Member(member: Umbrella, tick: F64) {
+view Member(member: Umbrella, blocks: List<Block>, tick: F64) {
+  live touch = member.touch(blocks)
+
   state = member.state_at(tick.to_int_clamped(0, member.rest_tick()))
 
   if state == :packed { return }
 
   <g class="member {state.name}">
-    if state != :furled {
+    if state == :open {
       <g transform="translate({point(member.pose_at(member.fate_tick()).hub)})">
-        if state == :open {
-          <circle class="puff" r={member.width() * 0.8}/>
-        } else {
-          <path
-            class="bonk"
-            d="M0-26L7-9L25-13L13 2L23 18L5 14L-3 30L-9 12L-27 11L-13-2L-21-19L-5-11Z"
-          />
-        }
+        <circle class="puff" r={member.width() * 0.8}/>
+      </g>
+    } else if state == :struck and @touch is some(at) {
+      <g class="touch" transform="translate({point(at)})">
+        <path
+          class="bonk"
+          d="M0-26L7-9L25-13L13 2L23 18L5 14L-3 30L-9 12L-27 11L-13-2L-21-19L-5-11Z"
+        />
       </g>
     }
     <UmbrellaPicture
