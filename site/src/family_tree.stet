@@ -1,5 +1,13 @@
-// A chart of the family: who opened, who struck something, and who was never released.
+// A chart of the family: who opened, who dived or struck something, and who was never released.
 import ./rules/family { Family }
+import ./rules/umbrella { Umbrella }
+
+table Fate | label: Str {
+  opened | "opened"
+  strike | "struck"
+  dive | "dived"
+  unborn | "unreleased"
+}
 
 const width = 260.0
 const row_height = 13.0
@@ -18,17 +26,32 @@ pub view FamilyTree(family: Family) {
       <g transform="translate({x} {y})">
         if seats.find(seat) is some(at) {
           member = family.members[at]
-          if member.climb.opens {
-            <path class="opened generation-{member.generation}" d="M-7 3a7 7 0 0 1 14 0Z"/>
-          } else {
-            <path class="lost" d="M-4-4l8 8m0-8l-8 8"/>
-          }
+          <g class="generation-{member.generation}"><Mark fate={fate_of(member)}/></g>
         } else {
-          <circle class="unborn" r="2.5"/>
+          <Mark fate={:unborn}/>
         }
       </g>
     }
   </svg>
+  <ul class="key generation-1" aria-label="The chart's key">
+    for fate in Fate.all {
+      <li><svg viewBox="-8 -7 16 14" aria-hidden="true"><Mark fate={fate}/></svg>{fate.label}</li>
+    }
+  </ul>
+}
+
+// One that was flung level or downward could never have opened, whatever it went on to hit.
+fn fate_of(member: Umbrella) -> Fate {
+  if member.climb.opens { :opened } else if member.launch.is_upward() { :strike } else { :dive }
+}
+
+view Mark(fate: Fate) {
+  match fate {
+    :opened => <path class="opened" d="M-7 3a7 7 0 0 1 14 0Z"/>
+    :strike => <path class="lost strike" d="M-4-4l8 8m0-8l-8 8"/>
+    :dive => <path class="lost dive" d="M0-5V5M-4 1l4 4l4-4"/>
+    :unborn => <circle class="unborn" r="2.5"/>
+  }
 }
 
 fn place(seat: Int) -> (F64, F64) {

@@ -42,14 +42,30 @@ test "the chart shows a lost child, and the branch that it never released" {
   helpers.choose_job(tab, 3)
   helpers.throw_and_skip(tab, 30, 80, 0)
   expect tab.is_visible("0 of 15 opened, sheltering") and tab.has_text(css(".remark"), "open first")
-  expect tab.count(css(".lost")) == 1 and tab.count(css(".unborn")) == 14
+  expect tab.count(css(".tree .lost")) == 1 and tab.count(css(".tree .unborn")) == 14
 
   // This much spin to the left flings the left child at the ground.
   helpers.choose_job(tab, 1)
   helpers.throw_and_skip(tab, 45, 70, -60)
   expect tab.count(css(".tree [transform='translate(65 19.5)'] .lost")) == 1
   expect tab.count(css(".tree [transform='translate(32.5 32.5)'] .unborn")) == 1
-  expect tab.count(css(".opened")) == tab.count(css(".member.open"))
+  expect tab.count(css(".tree .opened")) == tab.count(css(".member.open"))
+}
+
+test "the chart tells a dive from a strike, and has a key" {
+  tab = open_tab("/")
+  helpers.choose_job(tab, 5)
+
+  // One of these dives onto the sign.
+  helpers.throw_and_skip(tab, 60, 100, 60)
+  expect tab.count(css(".tree .dive")) == 2 and tab.count(css(".tree .strike")) == 0
+  helpers.choose_job(tab, 3)
+  helpers.throw_and_skip(tab, 47, 83, 25)
+  expect tab.count(css(".tree [transform='translate(130 6.5)'] .strike")) == 1
+  expect tab.count(css(".tree .dive")) == 0
+  expect tab.texts(css(".key li:has(.strike)")) == ["struck"]
+  expect tab.texts(css(".key li:has(.dive)")) == ["dived"]
+  expect tab.attribute(css(".key .strike"), "d") != tab.attribute(css(".key .dive"), "d")
 }
 
 test "a fine throw earns three stars, and leads on to the next job" {
