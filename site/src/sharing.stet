@@ -30,7 +30,21 @@ task follow_link {
 
   game.choose_job(job)
   game.set_aim(throw)
-  toasts.show("Your friend's throw is lined up. Press Throw to see it.")
+  invite_throw()
+}
+
+// Only a notice that has a button can be taken back, which is done by stopping this.
+action invite_throw() {
+  restart if running
+
+  notice = "Your friend's throw is lined up. Press Throw to see it."
+  if await toasts.show_with_button(notice, "Go", duration: 5s) { game.throw_or_skip() }
+}
+
+task withdraw_invitation {
+  run while game.is_playing
+
+  invite_throw.stop()
 }
 
 pub view ShareButton(job: Job, throw: Throw) {

@@ -1,4 +1,4 @@
-import test_tabs { css, open_tab }
+import test_tabs { css, open_tab, wait }
 import ./helpers
 
 with test_tabs
@@ -32,4 +32,14 @@ test "the notice that says to press Throw doesn't cover it" {
   tab = open_tab("/?throw=detour_60_83_-20")
   tab.resize(1366, 650)
   expect not tab.bounding_box(css(".toast")).overlaps(tab.bounding_box(css("#throw")))
+}
+
+test "that notice goes as soon as the throw is made, however that's done" {
+  tab = open_tab("/?throw=barrows_60_100_60")
+  expect helpers.readings(tab) == ["60°", "100%", "60°/s right"]
+  expect tab.has_text(css(".toast"), "Press Throw")
+  way = each("Throw", "Go", "t")
+  if way == "t" { tab.press(way) } else { tab.click(way) }
+  wait(300ms)
+  expect tab.count(css(".toast")) == 0 and tab.is_visible("Skip")
 }
