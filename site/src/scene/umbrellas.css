@@ -3,7 +3,12 @@
 .handle { stroke: #6d4222; stroke-width: 4.2 }
 .cloth { fill: var(--cloth); stroke: color-mix(in srgb, var(--cloth), black 35%); stroke-width: 1.4 }
 .stripe { fill: #fffaf0; opacity: 0.72 }
-.struck .umbrella { --cloth: #6a7280 }
+
+/* A shut one has to show on pale concrete, wet concrete and mud, so it's both bright and dark. */
+.struck .umbrella { --cloth: #ff3d9a }
+.struck .cloth { stroke: #1b1020; stroke-width: 1px; vector-effect: non-scaling-stroke }
+.struck .stripe { display: none }
+.struck .shaft, .struck .handle { stroke: var(--cloth); stroke-width: 5 }
 
 .trail { stroke: var(--cloth); stroke-width: 5; stroke-dasharray: 0.1 13; opacity: 0.8 }
 

@@ -8,6 +8,9 @@ import ../rules/umbrella { Umbrella }
 
 const opening_ticks = 16.0
 
+// A struck one shows a little more of its cloth, so that it's easier to find.
+const knocked_loose = 0.1
+
 pub view FamilyPicture(family: Family, blocks: List<Block>, tick: F64) {
   <g class="family">
     for i, member in family.members key i {
@@ -54,9 +57,11 @@ view Member(member: Umbrella, blocks: List<Block>, tick: F64) {
     <UmbrellaPicture
       generation={member.generation}
       pose={pose_between_ticks(member, tick)}
-      openness={
-        if state == :open { spring((tick - F64(member.fate_tick())) / opening_ticks) } else { 0.0 }
-      }
+      openness={match state {
+        :open => spring((tick - F64(member.fate_tick())) / opening_ticks)
+        :struck => knocked_loose
+        else => 0.0
+      }}
     />
   </g>
 }
