@@ -6,6 +6,7 @@
   --windows: #e9f2ee;
   --leaves: #8db88f;
 
+  position: relative;
   background: linear-gradient(var(--sky-top), var(--sky-bottom) 80%);
   border-radius: 14px;
   overflow: hidden;

@@ -7,6 +7,7 @@ import ./clouds { Clouds }
 import ./props { Concrete, PropPicture, Thrower, Windsock }
 import ./rainfall { Damage, Rain, Ruler }
 import ./sights { Sights }
+import ./strays { Strays }
 import ./umbrellas { FamilyPicture, UmbrellaPicture }
 
 // A drag holds the camera still, and remembers what to go back to if the browser cancels it.
@@ -75,6 +76,9 @@ pub view Stage() {
         <Umbrellas/>
       </g>
     </svg>
+    if game.outcome is some(outcome) {
+      <Strays family={outcome.family} tick={game.whole_tick} zoom={@zoom}/>
+    }
   </div>
 }
 
