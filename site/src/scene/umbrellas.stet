@@ -16,7 +16,10 @@ pub view FamilyPicture(family: Family, blocks: List<Block>, tick: F64) {
     for i, member in family.members key i {
       <Trail member={member} tick={min(tick, F64(member.fate_tick()))}/>
     }
-    for i, member in family.members key i { <Member member={member} blocks={blocks} tick={tick}/> }
+    for i, member in family.members key i { <Member member={member} tick={tick}/> }
+    for i, member in family.members key i {
+      if F64(member.fate_tick()) <= tick { <Star member={member} blocks={blocks}/> }
+    }
   </g>
 }
 
@@ -34,9 +37,7 @@ pub fn arc(launch: Launch, ticks: Int) -> Text {
   "M{point(launch.from)}Q{point(control)} {point(launch.pose_at(ticks).hub)}"
 }
 
-view Member(member: Umbrella, blocks: List<Block>, tick: F64) {
-  live touch = member.touch(blocks)
-
+view Member(member: Umbrella, tick: F64) {
   state = member.state_at(tick.to_int_clamped(0, member.rest_tick()))
 
   if state == :packed { return }
@@ -45,13 +46,6 @@ view Member(member: Umbrella, blocks: List<Block>, tick: F64) {
     if state == :open {
       <g transform="translate({point(member.pose_at(member.fate_tick()).hub)})">
         <circle class="puff" r={member.width() * 0.8}/>
-      </g>
-    } else if state == :struck and @touch is some(at) {
-      <g class="touch" transform="translate({point(at)})">
-        <path
-          class="bonk"
-          d="M0-26L7-9L25-13L13 2L23 18L5 14L-3 30L-9 12L-27 11L-13-2L-21-19L-5-11Z"
-        />
       </g>
     }
     <UmbrellaPicture
@@ -63,6 +57,15 @@ view Member(member: Umbrella, blocks: List<Block>, tick: F64) {
         else => 0.0
       }}
     />
+  </g>
+}
+
+// It's drawn over the umbrellas, since one often comes to rest just where it touched.
+view Star(member: Umbrella, blocks: List<Block>) {
+  at = member.touch(blocks) else return
+
+  <g class="touch" transform="translate({point(at)})">
+    <path class="bonk" d="M0-26L7-9L25-13L13 2L23 18L5 14L-3 30L-9 12L-27 11L-13-2L-21-19L-5-11Z"/>
   </g>
 }
 
