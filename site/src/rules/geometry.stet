@@ -19,6 +19,11 @@ pub fn Pose.place(self, offset: Vector) -> Vector { @hub + offset.turned(@tilt) 
 
 pub data Block { left: F64, right: F64, bottom: F64 = 0.0, top: F64 }
 
+// Blocks that only share an edge or a corner touch too.
+pub fn Block.touches(self, other: Block) -> Bool {
+  @left <= other.right and other.left <= @right and @bottom <= other.top and other.bottom <= @top
+}
+
 // Whether any part of the line from `a` to `b` is in the block. Testing the whole line means that a
 // fast umbrella can't skip through a thin post between two ticks.
 pub fn Block.is_crossed_by(self, a: Vector, b: Vector) -> Bool {

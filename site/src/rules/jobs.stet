@@ -1,6 +1,6 @@
 // The eight jobs, and the stars that a throw earns on each.
-import ./cover { Span }
-import ./ground { Prop, Site }
+import ./ground { Site }
+import ./layout { Layout, Piece, Plan, barrow, lamp, post, sign }
 import ./throw { Throw }
 
 // The goals are the percentages of the path to keep dry for one, two and three stars. They come
@@ -35,36 +35,37 @@ pub fn Job.site(self) -> Site {
   // A percentage needs a path with some length.
   claim result.path.from < result.path.to
 
-  (from, to, wind, slant, generations) = match self {
-    :garden => (620, 1270, 0.0, 0.2, 3)
-    :school => (500, 1500, 20.0, 0.3, 4)
-    :lamp => (480, 1430, -15.0, -0.25, 4)
-    :seaside => (450, 1400, -75.0, -0.5, 4)
-    :barrows => (560, 1560, 60.0, 0.75, 4)
-    :detour => (520, 1470, 25.0, 0.3, 4)
-    :avenue => (500, 1500, -30.0, -0.35, 4)
-    :mile => (400, 1650, 35.0, 0.45, 5)
-  }
-
-  var props: List<Prop> = [:truck]
-  props.append(@clutter())
-  Site { path: Span { from, to }, props, wind, slant, generations }
+  @layout().site()
 }
 
-fn Job.clutter(self) -> List<Prop> {
+pub fn Job.layout(self) -> Layout {
+  (from, to, wind, slant, generations) = match self {
+    :garden => (620, 1270, 0, 20, 3)
+    :school => (500, 1500, 20, 30, 4)
+    :lamp => (480, 1430, -15, -25, 4)
+    :seaside => (450, 1400, -75, -50, 4)
+    :barrows => (560, 1560, 60, 75, 4)
+    :detour => (520, 1470, 25, 30, 4)
+    :avenue => (500, 1500, -30, -35, 4)
+    :mile => (400, 1650, 35, 45, 5)
+  }
+
+  Layout.of(Plan { from, to, pieces: @clutter(), wind, slant, generations })
+    else panic("a job breaks the limits")
+}
+
+fn Job.clutter(self) -> List<Piece> {
   match self {
-    :garden => [:post(520.0, 130.0), :barrow(1400.0)]
-    :school => [:barrow(760.0), :post(1130.0, 170.0), :barrow(1380.0)]
-    :lamp => [:lamp(700.0, 520.0), :barrow(1050.0), :post(1480.0, 150.0)]
-    :seaside => [:post(640.0, 240.0), :post(900.0, 280.0), :barrow(1080.0), :post(1260.0, 240.0)]
-    :barrows => [
-      :barrow(640.0), :barrow(860.0), :barrow(1080.0), :barrow(1300.0), :sign(1500.0, 330.0),
-    ]
-    :detour => [:sign(620.0, 400.0), :barrow(880.0), :lamp(1120.0, 640.0), :post(1380.0, 200.0)]
-    :avenue => [:lamp(760.0, 600.0), :barrow(900.0), :lamp(1060.0, 600.0), :lamp(1360.0, 600.0)]
+    :garden => [post(520, 130), barrow(1400)]
+    :school => [barrow(760), post(1130, 170), barrow(1380)]
+    :lamp => [lamp(700, 520), barrow(1050), post(1480, 150)]
+    :seaside => [post(640, 240), post(900, 280), barrow(1080), post(1260, 240)]
+    :barrows => [barrow(640), barrow(860), barrow(1080), barrow(1300), sign(1500, 330)]
+    :detour => [sign(620, 400), barrow(880), lamp(1120, 640), post(1380, 200)]
+    :avenue => [lamp(760, 600), barrow(900), lamp(1060, 600), lamp(1360, 600)]
     :mile => [
-      :barrow(560.0), :post(780.0, 220.0), :sign(1010.0, 360.0), :barrow(1240.0),
-      :lamp(1500.0, 620.0),
+      barrow(560), post(780, 220), sign(1010, 360), barrow(1240),
+      lamp(1500, 620),
     ]
   }
 }
