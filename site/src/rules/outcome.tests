@@ -1,5 +1,6 @@
 import ./jobs { Job }
 import ./model
+import ./samples
 
 const site = Site {
   path: Span { from: 500, to: 1300 },
@@ -52,6 +53,10 @@ fn expect_drops_to_agree(place: Site, throw: Throw) {
 
 test "on every job, the dry centimeters are those that no drop reaches" (job: Job, throw: Throw) {
   expect_drops_to_agree(job.site(), throw)
+}
+
+test "and so they are on any allowed site" (seed: u32, throw: Throw) {
+  expect_drops_to_agree(samples.layout_from(seed).site(), throw)
 }
 
 // A generated throw often misses the path, and these cover most of it with a large family.

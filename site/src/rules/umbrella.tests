@@ -1,7 +1,10 @@
-// What each umbrella may touch, and what holds it up, on the real jobs and judged by the model.
+// What each umbrella may touch, and what holds it up, on the jobs and on makers' sites, judged by
+// the model.
 import ./family { Family }
+import ./ground { Site }
 import ./jobs { Job }
 import ./model
+import ./samples
 import ./throw { Throw }
 
 fn is_shaft_in_something(member: Umbrella, tick: Int, blocks: [Block]) -> Bool {
@@ -34,9 +37,9 @@ fn expect_a_sound_tumble(member: Umbrella, blocks: [Block]) {
   expect room <= 600.0 * seconds / 60.0 + 0.000001 and room < 16.0
 }
 
-fn expect_sound_flights(job: Job, throw: Throw) {
-  blocks = job.site().blocks()
-  for member in Family(job.site(), throw).members {
+fn expect_sound_flights(site: Site, throw: Throw) {
+  blocks = site.blocks()
+  for member in Family(site, throw).members {
     for tick in member.launch_tick()..member.rest_tick() {
       (here, next) = (member.pose_at(tick).hub, member.pose_at(tick + 1).hub)
       expect not model.touches_anything(blocks, here, next)
@@ -51,15 +54,15 @@ fn expect_sound_flights(job: Job, throw: Throw) {
 }
 
 test "each keeps out of the props, and comes to rest on something" (job: Job, throw: Throw) {
-  expect_sound_flights(job, throw)
+  expect_sound_flights(job.site(), throw)
 }
 
 test "so do those of throws that graze a lamp, land on a rim, or cover the path" {
-  expect_sound_flights(:avenue, Throw { angle: 16, strength: 81, spin: -102 })
-  expect_sound_flights(:lamp, Throw { angle: 22, strength: 62, spin: -75 })
-  expect_sound_flights(:detour, Throw { angle: 36, strength: 89, spin: 114 })
-  expect_sound_flights(:avenue, Throw { angle: 51, strength: 60, spin: -120 })
-  for job in Job.all { expect_sound_flights(job, job.foreman_throw) }
+  expect_sound_flights(Job.avenue.site(), Throw { angle: 16, strength: 81, spin: -102 })
+  expect_sound_flights(Job.lamp.site(), Throw { angle: 22, strength: 62, spin: -75 })
+  expect_sound_flights(Job.detour.site(), Throw { angle: 36, strength: 89, spin: 114 })
+  expect_sound_flights(Job.avenue.site(), Throw { angle: 51, strength: 60, spin: -120 })
+  for job in Job.all { expect_sound_flights(job.site(), job.foreman_throw) }
 }
 
 // The place where it touched is on something, and no further from it than its ends go in a tick.
@@ -79,9 +82,9 @@ fn expect_a_true_touch(member: Umbrella, blocks: [Block]) {
 
 // Each flies on until the first step in which any part of it touches something, and opens only if
 // it gets to its top before that.
-fn expect_fair_strikes(job: Job, throw: Throw) {
-  blocks = job.site().blocks()
-  for member in Family(job.site(), throw).members {
+fn expect_fair_strikes(site: Site, throw: Throw) {
+  blocks = site.blocks()
+  for member in Family(site, throw).members {
     for tick in 0..=member.climb.ticks {
       (from, to) = (member.launch.pose_at(tick), member.launch.pose_at(tick + 1))
       is_struck = model.strikes(blocks, from, to, member.generation)
@@ -97,7 +100,7 @@ fn expect_fair_strikes(job: Job, throw: Throw) {
 }
 
 test "a shut one is stopped just when any part of it touches something" (job: Job, throw: Throw) {
-  expect_fair_strikes(job, throw)
+  expect_fair_strikes(job.site(), throw)
 }
 
 // A generated throw seldom comes close to a prop.
@@ -106,7 +109,7 @@ test "so are those of a fan of throws at the tallest props" {
   for angle in 15..70 by 4 {
     for strength in 60..=100 by 10 {
       for spin in [-45, 10] {
-        expect_fair_strikes(job, Throw.nearest(angle, strength, spin))
+        expect_fair_strikes(job.site(), Throw.nearest(angle, strength, spin))
       }
     }
   }
@@ -121,4 +124,14 @@ test "one that slides off a lamp on its side doesn't swing its handle through th
     halfway = Pose { hub: (from.hub + to.hub) / 2.0, tilt: (from.tilt + to.tilt) / 2.0 }
     expect not model.touches_anything(blocks, halfway.hub, model.handle(halfway, 1))
   }
+}
+
+fn expect_the_rules_to_hold(site: Site, throw: Throw) {
+  expect_sound_flights(site, throw)
+  expect_fair_strikes(site, throw)
+  expect Family(site, throw).rest_tick() < 20 * 60
+}
+
+test "all that holds on any allowed site, where they soon rest too" (seed: u32, throw: Throw) {
+  expect_the_rules_to_hold(samples.layout_from(seed).site(), throw)
 }
