@@ -1,19 +1,20 @@
 // The eight jobs, and the stars that a throw earns on each.
+import ./goals { Goals }
 import ./ground { Site }
 import ./layout { Layout, Piece, Plan, barrow, lamp, post, sign }
 import ./throw { Throw }
 
 // The goals are the percentages of the path to keep dry for one, two and three stars. They come
 // from a search of the throws, and jobs.tests checks that the foreman's throw earns all three.
-pub table Job | title: Str         | goals: (Int, Int, Int) | foreman_throw: Throw {
-  garden      | "The Garden Path"  | (55, 75, 92)           | throw(53, 77, 25)
-  school      | "The School Run"   | (60, 80, 92)           | throw(43, 76, 0)
-  lamp        | "Mind the Lamp"    | (55, 72, 86)           | throw(52, 85, 25)
-  seaside     | "The Seafront"     | (55, 75, 90)           | throw(60, 97, 0)
-  barrows     | "Barrow Row"       | (60, 82, 94)           | throw(32, 80, -25)
-  detour      | "The Detour"       | (55, 74, 88)           | throw(60, 83, -20)
-  avenue      | "Lamplight Avenue" | (40, 55, 68)           | throw(59, 90, 0)
-  mile        | "The Long Pour"    | (60, 78, 89)           | throw(23, 88, -10)
+pub table Job | title: Str         | goals: Goals | foreman_throw: Throw {
+  garden      | "The Garden Path"  | (55, 75, 92) | throw(53, 77, 25)
+  school      | "The School Run"   | (60, 80, 92) | throw(43, 76, 0)
+  lamp        | "Mind the Lamp"    | (55, 72, 86) | throw(52, 85, 25)
+  seaside     | "The Seafront"     | (55, 75, 90) | throw(60, 97, 0)
+  barrows     | "Barrow Row"       | (60, 82, 94) | throw(32, 80, -25)
+  detour      | "The Detour"       | (55, 74, 88) | throw(60, 83, -20)
+  avenue      | "Lamplight Avenue" | (40, 55, 68) | throw(59, 90, 0)
+  mile        | "The Long Pour"    | (60, 78, 89) | throw(23, 88, -10)
 }
 
 claim every job: Job { 0 < job.goals.0 < job.goals.1 < job.goals.2 <= 100 }
@@ -82,5 +83,5 @@ pub fn Job.stars_for(self, percent: Int) -> Int {
   claim (result >= 2) == (percent >= @goals.1)
   claim (result == 3) == (percent >= @goals.2)
 
-  @goal_list().count(goal => percent >= goal)
+  goals.stars_for(@goals, percent)
 }

@@ -121,6 +121,8 @@ spec fn stands_alone(pieces: [Piece], at: Int) -> Bool {
 pub type Layout { pub readonly plan: Plan }
   claim keeps_the_limits(@plan)
 
+pub Layout is Json
+
 pub fn Layout.of(plan: Plan) -> Layout? {
   claim (result is not none) == keeps_the_limits(plan)
   claim if result is some(layout) { layout.plan == plan }
@@ -141,6 +143,13 @@ pub fn Layout.site(self) -> Site {
     slant: F64(@plan.slant) / 100.0,
     generations: @plan.generations,
   }
+}
+
+// The order in which the props were added makes no difference.
+pub fn Layout.is_same_as(self, other: Layout) -> Bool {
+  Plan { ..@plan, pieces: [] } == Plan { ..other.plan, pieces: [] }
+    and @plan.pieces.all(piece => other.plan.pieces.has(piece))
+    and other.plan.pieces.all(piece => @plan.pieces.has(piece))
 }
 
 pub fn barrow(x: Int) -> Piece { Piece { kind: :barrow, x } }

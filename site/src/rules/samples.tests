@@ -28,5 +28,7 @@ pub fn layout_from(seed: u32) -> Layout {
     if plan.fault() is not none { _ = plan.pieces.pop() }
   }
 
-  Layout.of(plan) else panic("it was made to keep the limits")
+  allowed(plan)
 }
+
+pub fn allowed(plan: Plan) -> Layout { Layout.of(plan) else panic("it breaks a limit") }

@@ -1,0 +1,49 @@
+// A layout with a par: a throw that proves how much of its path can be kept dry.
+import ./goals { Goals }
+import ./layout { Layout }
+import ./outcome { Outcome }
+import ./throw { Throw }
+
+// The score and the goals are always worked out here, and never taken from a link or from storage.
+pub type Challenge {
+  pub readonly layout: Layout,
+  pub readonly par: Throw,
+  pub readonly par_length: Int,
+  pub readonly goals: Goals,
+}
+  claim @par_length == Outcome(@layout.site(), @par).dry_length
+  claim goals.set_by(Outcome(@layout.site(), @par).percent()) == some(@goals)
+
+pub fn Challenge.of(layout: Layout, par: Throw) -> Challenge? {
+  claim (result is none) == (Outcome(layout.site(), par).percent() < 20)
+  claim if result is some(made) { identical(made.layout, layout) and made.par == par }
+
+  outcome = Outcome(layout.site(), par)
+  Challenge {
+    layout,
+    par,
+    par_length: outcome.dry_length,
+    goals: try goals.set_by(outcome.percent()),
+  }
+}
+
+// Nobody is set a challenge that can't be met, or is given a star for keeping nothing dry.
+pub proof fn can_be_met(challenge: Challenge) {
+  claim goals.stars_for(challenge.goals, Outcome(challenge.layout.site(), challenge.par).percent())
+    == 3
+  claim goals.stars_for(challenge.goals, 0) == 0
+}
+
+// What a player with this best throw sends on.
+pub fn Challenge.passed_on(self, best: Throw?) -> Challenge {
+  claim identical(result.layout, @layout)
+  claim if best is some(throw) and Outcome(@layout.site(), throw).dry_length > @par_length {
+    result.par == throw
+  } else {
+    result.par == @par
+  }
+
+  throw = best else return self
+  raised = Challenge.of(@layout, throw) else return self
+  if raised.par_length > @par_length { raised } else { self }
+}
