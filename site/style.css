@@ -65,5 +65,5 @@ main {
   .masthead { gap: 0.3rem 0 }
   .masthead h1 { font-size: 1.1rem }
   .masthead [role=tablist] { order: 1; width: 100%; justify-content: space-between; gap: 0 }
-  .masthead [role=tab] { min-width: 0; flex: 1 }
+  .masthead [role=tab] { min-width: 0; flex: auto; padding-inline: 0.1rem }
 }

@@ -29,7 +29,7 @@ view Page() {
       <Controls/>
       <div class="verdict" role="status">
         if game.phase == :scored and game.outcome is some(outcome) {
-          <Report job={game.job} outcome={outcome}/>
+          <Report tab={game.selected} outcome={outcome}/>
         }
       </div>
     </tabs.Panel>

@@ -1,44 +1,46 @@
 // The state of play. A throw is worked out in full as it's made, and then played back.
-import ./progress
-import ./rules/jobs { Job }
+import ./progress { Standing }
 import ./rules/launch { ticks_per_second }
 import ./rules/outcome { Outcome }
 import ./rules/throw { Throw }
 import ./sound
+import ./tab { Tab }
 
 pub type Phase = aiming | flying | raining | scored
 
 const downpour = 2200ms
 const first_aim = Throw { angle: 45, strength: 65, spin: 0 }
 
-pub var job = progress.first_job_without_stars()
-pub var aim = starting_aim(@job)
+pub var selected = Tab.job(progress.first_job_without_stars())
+pub var aim = starting_aim(@selected)
 pub var has_aimed = false
 pub var phase = Phase.aiming
 
-// The latest throw on this job, and how far its playback has got.
+// The latest throw on this site, and how far its playback has got.
 pub var outcome: Outcome? = none
 pub var tick = 0.0
 
-// The job's best before that throw.
-var earlier_best: Int? = none
+// The best and the goals before that throw.
+var earlier_standing: Standing? = none
 
-pub live site = @job.site()
+pub live layout = progress.layout_of(@selected)
+pub live site = @layout.site()
 pub live whole_tick = @tick.floor().to_int_clamped(0, Int.max_value())
 pub live is_playing = @phase is :flying | :raining
 pub live is_wet = @phase is :raining | :scored
 
-fn starting_aim(chosen: Job) -> Throw { progress.best_throw(chosen) else first_aim }
+fn starting_aim(chosen: Tab) -> Throw { progress.standing(chosen).best else first_aim }
 
 // A throw is saved as it's made, but mustn't give its score away while it's being played back.
-pub fn shown_best(of: Job) -> Int? {
-  if @is_playing and of == @job { @earlier_best } else { progress.best_percent(of) }
+pub fn shown_standing(of: Tab) -> Standing {
+  if @is_playing and of == @selected and @earlier_standing is some(earlier) { return earlier }
+  progress.standing(of)
 }
 
-pub fn choose_job(chosen: Job) {
-  if chosen == @job { return }
+pub fn choose_tab(chosen: Tab) {
+  if chosen == @selected { return }
   play.stop()
-  @job = chosen
+  @selected = chosen
   @aim = starting_aim(chosen)
   @phase = :aiming
   @outcome = none
@@ -58,7 +60,7 @@ pub fn checkpoint() -> Checkpoint {
   Checkpoint { aim: @aim, has_aimed: @has_aimed, is_scored: @phase == :scored }
 }
 
-// The checkpoint has to be from this job. A throw that has been made since isn't affected.
+// The checkpoint has to be from this site. A throw that has been made since isn't affected.
 pub fn go_back_to(earlier: Checkpoint) {
   @aim = earlier.aim
   @has_aimed = earlier.has_aimed
@@ -75,8 +77,8 @@ action play() {
   restart if running
 
   thrown = Outcome(@site, @aim)
-  @earlier_best = progress.best_percent(@job)
-  progress.record(@job, thrown)
+  @earlier_standing = progress.standing(@selected)
+  progress.record(@selected, thrown)
 
   end = last_tick(thrown)
   @outcome = thrown
@@ -108,5 +110,5 @@ fn finish() {
   thrown = @outcome else return
   @tick = last_tick(thrown)
   @phase = :scored
-  sound.fanfare(@job.stars_for(thrown.percent()))
+  sound.fanfare(progress.standing(@selected).stars_for(thrown.percent()) else 0)
 }

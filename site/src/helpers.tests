@@ -3,6 +3,23 @@ import test_tabs { BrowserTab, css }
 
 pub fn choose_job(tab: BrowserTab, number: Int) { tab.click(css("[role=tab]:nth-child({number})")) }
 
+pub fn choose_yours(tab: BrowserTab) { choose_job(tab, 9) }
+
+pub fn goals(tab: BrowserTab) -> List<Text> { tab.texts(css(".goals li")) }
+
+pub const no_par = "Keep 20% dry to set a par."
+
+// The path, the weather and each prop, as the page gives and draws them.
+pub fn site(tab: BrowserTab) -> List<Text> {
+  props = ".barrow, .post, .lamp, .sign"
+  drawn = List.filled_by(tab.count(css(props)), i => {
+    prop = css(":nth-child({i + 1} of {props})")
+    "{tab.attribute(prop, "class") else ""} {tab.attribute(prop, "transform") else ""}"
+  })
+
+  tab.texts(css(".facts li")) + ["from {tab.attribute(css(".concrete"), "x") else ""}"] + drawn
+}
+
 pub fn aim(tab: BrowserTab, angle: Int, strength: Int, spin: Int) {
   tab.type("Angle", "{angle}")
   tab.type("Strength", "{strength}")

@@ -14,7 +14,8 @@ p { flex: 1 1 22rem; margin: 0; color: var(--muted-foreground); font-size: 0.9re
 }
 
 .job-number { font-weight: 700 }
-.job-stars { font-size: 0.62rem }
+.tab-name { font-weight: 700 }
+.job-stars { min-height: 1.15em; font-size: 0.62rem }
 
 .goals { display: flex; flex-wrap: wrap; gap: 0 0.7rem; margin: 0; padding: 0; font-size: 0.82rem; list-style: none }
 .goals li { margin: 0; white-space: nowrap }
@@ -28,6 +29,8 @@ p { flex: 1 1 22rem; margin: 0; color: var(--muted-foreground); font-size: 0.9re
 }
 
 @media (max-width: 44rem) {
+  .tab-name { font-size: 0.7rem; line-height: 1.45 }
+  .job-stars { font-size: 0.55rem }
   .facts { margin-top: 0.2rem; gap: 0.2rem }
   .facts li { padding-inline: 0.4rem; font-size: 0.7rem }
 }

@@ -3,28 +3,45 @@ import widgets/tabs
 import ./format
 import ./game
 import ./rules/family { most_umbrellas }
+import ./rules/goals
 import ./rules/jobs { Job }
 import ./stars { Stars }
+import ./tab { Tab }
 
 pub view JobTabs() {
   <tabs.Tabs
     id="jobs"
     aria-label="Jobs"
-    items={Job.all}
-    selected={game.job}
-    on.select={game.choose_job(value)}
+    items={Job.all.map(job => Tab.job(job)) + [Tab.yours]}
+    selected={game.selected}
+    on.select={game.choose_tab(value)}
   >
-    view label(job) {
-      <span class="job-number"><span class="sr-only">"Job "</span>"{job.number()}"</span>
-      <span class="job-stars"><Stars count={job.stars_for(game.shown_best(job) else 0)}/></span>
+    view label(tab) {
+      standing = game.shown_standing(tab)
+      match tab {
+        :job(job) => <span class="job-number"><span class="sr-only">"Job "</span>"{job.number()}"</span>
+        :yours => <span class="tab-name">"Yours"</span>
+      }
+      <span class="job-stars">
+        if standing.stars_for(standing.best_percent else 0) is some(count) { <Stars count={count}/> }
+      </span>
     }
   </tabs.Tabs>
 }
 
+fn title_and_brief() -> (Text, Text) {
+  match game.selected {
+    :job(job) => (job.title, job.brief())
+    :yours => ("Your Site", "Lay out a site, prove it with a throw, and challenge a friend.")
+  }
+}
+
 pub view Briefing() {
+  (title, brief) = title_and_brief()
+
   <div class="briefing">
-    <h2>{game.job.title}</h2>
-    <p>{game.job.brief()}</p>
+    <h2>{title}</h2>
+    <p>{brief}</p>
     <ul class="facts">
       <li>"{format.meters(game.site.path.length())} of path"</li>
       <li>"{most_umbrellas(game.site.generations)} umbrellas"</li>
@@ -35,13 +52,18 @@ pub view Briefing() {
 }
 
 pub view Goals() {
-  best = game.shown_best(game.job)
+  standing = game.shown_standing(game.selected)
+  best = standing.best_percent
 
   <ul class="goals" aria-label="How much to keep dry">
-    for i, goal in game.job.goal_list() key i {
-      <li class.met={(best else 0) >= goal}>
-        <span class="marks">{"★".repeat(i + 1)}</span>" {goal}%"
-      </li>
+    if standing.goals is some(set) {
+      for i, goal in goals.listed(set) key i {
+        <li class.met={(best else 0) >= goal}>
+          <span class="marks">{"★".repeat(i + 1)}</span>" {goal}%"
+        </li>
+      }
+    } else {
+      <li>"Keep {goals.least_par}% dry to set a par."</li>
     }
     if best is some(percent) { <li class="best">"Best {percent}%"</li> }
   </ul>

@@ -1,10 +1,14 @@
-// The best throw on each job, which the browser keeps. Only the throw is saved, since the same
+// The best throw on each tab, which the browser keeps. Only the throw is saved, since the same
 // throw always has the same outcome.
 import json { Json }
 import storage
+import ./rules/goals { Goals }
 import ./rules/jobs { Job }
+import ./rules/layout { Layout }
 import ./rules/outcome { Outcome }
 import ./rules/throw { Throw }
+import ./tab { Tab }
+import ./yours
 
 // The keys are the jobs' names.
 data Bests { throws: Map<Text, Throw> = Map() }
@@ -15,15 +19,49 @@ live saved = storage.slot("best-throws", Bests {})
 live percents =
   Job.all.map(job => best_throw(job).map(throw => Outcome(job.site(), throw).percent()))
 
-pub fn best_throw(job: Job) -> Throw? { @saved.value.throws.get(job.name) }
+fn best_throw(job: Job) -> Throw? { @saved.value.throws.get(job.name) }
 
-pub fn best_percent(job: Job) -> Int? { @percents[Int(job)] }
-
-fn stars(job: Job) -> Int { job.stars_for(best_percent(job) else 0) }
+fn stars(job: Job) -> Int { job.stars_for(@percents[Int(job)] else 0) }
 
 pub fn first_job_without_stars() -> Job { Job.all.first_where(job => stars(job) == 0) else :garden }
 
-pub fn record(job: Job, outcome: Outcome) {
+pub fn layout_of(tab: Tab) -> Layout {
+  match tab {
+    :job(job) => job.layout()
+    :yours => yours.card.layout
+  }
+}
+
+// How the player is doing on a tab. The hint is a throw that meets all the goals.
+pub data Standing { best: Throw?, best_percent: Int?, goals: Goals?, hint: Throw? }
+
+pub fn Standing.stars_for(self, percent: Int) -> Int? { goals.stars_for(try @goals, percent) }
+
+pub fn standing(tab: Tab) -> Standing {
+  match tab {
+    :job(job) => Standing {
+      best: best_throw(job),
+      best_percent: @percents[Int(job)],
+      goals: job.goals,
+      hint: job.foreman_throw,
+    }
+    :yours => Standing {
+      best: yours.card.best,
+      best_percent: yours.best_percent,
+      goals: yours.challenge?.goals,
+      hint: yours.challenge?.par,
+    }
+  }
+}
+
+pub fn record(tab: Tab, outcome: Outcome) {
+  match tab {
+    :job(job) => record_job(job, outcome)
+    :yours => yours.record(outcome)
+  }
+}
+
+fn record_job(job: Job, outcome: Outcome) {
   @saved.change(it => {
     if outcome.beats(it.throws.get(job.name)) { it.throws[job.name] = outcome.throw }
   })

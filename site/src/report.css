@@ -12,6 +12,7 @@
 
 h3 { display: flex; justify-content: space-between; margin: 0; font-size: 1.55rem; line-height: 1.1 }
 .remark { margin: 0; font-style: italic }
+.par { margin: 0; font-weight: 700 }
 
 dl { display: grid; grid-template-columns: 1fr auto; gap: 0.05rem 0; margin: 0 }
 dt, dd { margin: 0; color: var(--muted-foreground); font-size: inherit; font-weight: 400 }

@@ -4,18 +4,25 @@ import widgets/toasts
 import ./family_tree { FamilyTree }
 import ./format { meters }
 import ./game
-import ./rules/jobs { Job }
+import ./progress
+import ./rules/goals { least_par }
 import ./rules/outcome { Outcome }
 import ./rules/throw { Throw }
 import ./sharing { ShareButton }
 import ./stars { Stars }
+import ./tab { Tab }
 
-pub view Report(job: Job, outcome: Outcome) {
-  stars = job.stars_for(outcome.percent())
+pub view Report(tab: Tab, outcome: Outcome) {
+  standing = progress.standing(tab)
+  stars = standing.stars_for(outcome.percent()) else 0
   tally = outcome.tally()
 
   <div class="report">
-    <h3><span class="percent">"{outcome.percent()}% dry"</span> <Stars count={stars}/></h3>
+    <h3>
+      <span class="percent">"{outcome.percent()}% dry"</span> if standing.goals is not none {
+        <Stars count={stars}/>
+      }
+    </h3>
     <p class="remark">{remark(outcome, stars)}</p>
     <FamilyTree family={outcome.family}/>
     <dl>
@@ -28,12 +35,15 @@ pub view Report(job: Job, outcome: Outcome) {
       <dt class="total">"Dry, of {meters(outcome.site.path.length())}"</dt>
       <dd class="total">{meters(outcome.dry_length)}</dd>
     </dl>
+    if standing.goals is none {
+      <p class="par">"Keep {least_par}% dry to set a par, and you can share this site."</p>
+    }
     <div class="buttons">
-      if stars < 3 {
-        <button class="small" on.click={take_hint(job)}>"Hint"</button>
+      if stars < 3 and standing.hint is some(hint) {
+        <button class="small" on.click={take_hint(hint)}>"Hint"</button>
       }
-      <ShareButton job={job} throw={outcome.throw}/>
-      if stars > 0 and job.next() is some(next) {
+      if tab is :job(job) { <ShareButton job={job} throw={outcome.throw}/> }
+      if stars > 0 and tab.next_job() is some(next) {
         <button class="small" class.primary={stars == 3} on.click={go_to(next)}>
           "Next job"
           <Icon name={icons.arrow_right}/>
@@ -43,13 +53,13 @@ pub view Report(job: Job, outcome: Outcome) {
   </div>
 }
 
-fn go_to(job: Job) {
-  game.choose_job(job)
+fn go_to(tab: Tab) {
+  game.choose_tab(tab)
   Window.focus("throw")
 }
 
-fn take_hint(job: Job) {
-  game.set_aim(Throw { ..job.foreman_throw, strength: game.aim.strength })
+fn take_hint(hint: Throw) {
+  game.set_aim(Throw { ..hint, strength: game.aim.strength })
   toasts.show("The foreman has set your angle and spin. The strength is up to you.")
   Window.focus("throw")
 }

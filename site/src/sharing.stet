@@ -28,7 +28,7 @@ task follow_link {
     return
   }
 
-  game.choose_job(job)
+  game.choose_tab(:job(job))
   game.set_aim(throw)
   invite_throw()
 }

@@ -75,8 +75,6 @@ pub fn Job.number(self) -> Int { Int(self) + 1 }
 
 pub fn Job.next(self) -> Job? { Job.all.get(Int(self) + 1) }
 
-pub fn Job.goal_list(self) -> List<Int> { [@goals.0, @goals.1, @goals.2] }
-
 pub fn Job.stars_for(self, percent: Int) -> Int {
   claim 0 <= result <= 3
   claim (result >= 1) == (percent >= @goals.0)

@@ -119,6 +119,7 @@ spec fn stands_alone(pieces: [Piece], at: Int) -> Bool {
 
 // A plan that keeps the limits. Only these are played on.
 pub type Layout { pub readonly plan: Plan }
+  // allow(slow-guard): the props are counted before any two are compared.
   claim keeps_the_limits(@plan)
 
 pub Layout is Json

@@ -1,5 +1,6 @@
 // The picture of the site, in which the aim can be dragged.
 import ../game
+import ../rules/jobs { Job }
 import ../rules/throw { Throw }
 import ./backdrop { Backdrop }
 import ./camera
@@ -19,7 +20,7 @@ live zoom = @drag?.zoom else camera.zoom_for(height_to_show())
 
 // Otherwise canceling a drag would carry the last job's aim over to this one.
 task end_drag_with_job {
-  restart on game.job
+  restart on game.selected, game.site
 
   @drag = none
 }
@@ -58,7 +59,10 @@ fn end_drag(event: PointerEvent, is_canceled: Bool) {
 }
 
 pub view Stage() {
-  <div class="stage sky-{game.job.name} {game.phase.name}">
+  // A maker's site has the first job's sky and street.
+  scenery = if game.selected is :job(job) { job } else { Job.garden }
+
+  <div class="stage sky-{scenery.name} {game.phase.name}">
     <svg
       viewBox="{camera.left} {camera.top} {camera.width} {camera.height}"
       role="img"
@@ -68,9 +72,9 @@ pub view Stage() {
       on.pointerup={end_drag(event, false)}
       on.pointercancel={end_drag(event, true)}
     >
-      <Clouds key={game.job} slant={game.site.slant} is_overhead={game.phase != :aiming}/>
+      <Clouds key={game.selected} slant={game.site.slant} is_overhead={game.phase != :aiming}/>
       <g class="world" style.scale={@zoom} style.transform-origin="{camera.middle}px 0">
-        <Backdrop is_seaside={game.job == :seaside}/>
+        <Backdrop is_seaside={scenery == :seaside}/>
         <rect class="gloom" x="-2000" y="-2600" width="5700" height="3100"/>
         <Ground/>
         <Umbrellas/>
