@@ -1,4 +1,5 @@
 // Umbrellas All the Way Down: throw one umbrella, and shelter wet concrete with its whole family.
+import widgets/dialog
 import widgets/tabs
 import widgets/toasts
 import widgets/tooltips
@@ -11,9 +12,13 @@ import ./progress
 import ./report { Report }
 import ./scene/stage { Stage }
 import ./sound { SoundButton }
+import ./yours
 
 // The player can leave at any moment of a flight, so a throw is saved before it's played back.
 claim before Window.next_frame() { progress.record called }
+
+// A copy never replaces the player's own site unless they've agreed.
+claim before yours.start_over(_) { dialog.confirm returned true }
 
 view Page() {
   <main on.keydown={keys.press(event)}>
@@ -33,6 +38,7 @@ view Page() {
         }
       </div>
     </tabs.Panel>
+    <dialog.ConfirmDialog/>
     <toasts.ToastList/>
     <tooltips.Tooltips/>
   </main>

@@ -39,11 +39,26 @@ pub fn shown_standing(of: Tab) -> Standing {
 
 pub fn choose_tab(chosen: Tab) {
   if chosen == @selected { return }
-  play.stop()
+  start_on(chosen, starting_aim(chosen))
+}
+
+pub fn start_on(chosen: Tab, throw: Throw) {
+  forget_throw()
   @selected = chosen
-  @aim = starting_aim(chosen)
+  @aim = throw
+}
+
+fn forget_throw() {
+  play.stop()
   @phase = :aiming
   @outcome = none
+}
+
+// The site may have been changed here, or in another of the browser's tabs.
+task forget_throw_on_old_site {
+  restart on @site
+
+  if @outcome is some(thrown) and thrown.site != @site { forget_throw() }
 }
 
 // A throw that's in the air isn't affected, so the next can be lined up while it lands.

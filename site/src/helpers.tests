@@ -5,6 +5,11 @@ pub fn choose_job(tab: BrowserTab, number: Int) { tab.click(css("[role=tab]:nth-
 
 pub fn choose_yours(tab: BrowserTab) { choose_job(tab, 9) }
 
+pub fn copy_to_yours(tab: BrowserTab) {
+  tab.click("Copy to Yours")
+  tab.click("Copy")
+}
+
 pub fn goals(tab: BrowserTab) -> List<Text> { tab.texts(css(".goals li")) }
 
 pub const no_par = "Keep 20% dry to set a par."

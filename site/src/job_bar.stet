@@ -5,6 +5,7 @@ import ./game
 import ./rules/family { most_umbrellas }
 import ./rules/goals
 import ./rules/jobs { Job }
+import ./site_tools { SiteTools }
 import ./stars { Stars }
 import ./tab { Tab }
 
@@ -41,6 +42,7 @@ pub view Briefing() {
 
   <div class="briefing">
     <h2>{title}</h2>
+    <SiteTools/>
     <p>{brief}</p>
     <ul class="facts">
       <li>"{format.meters(game.site.path.length())} of path"</li>

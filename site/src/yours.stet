@@ -2,6 +2,7 @@
 import storage
 import ./rules/challenge { Challenge }
 import ./rules/jobs { Job }
+import ./rules/layout { Layout }
 import ./rules/outcome { Outcome }
 import ./rules/scorecard { Scorecard }
 
@@ -14,3 +15,5 @@ pub live best_percent = @card.best_percent()
 pub live challenge = if @card.best is some(best) { Challenge.of(@card.layout, best) } else { none }
 
 pub fn record(outcome: Outcome) { @saved.change(it => it.record(outcome)) }
+
+pub fn start_over(layout: Layout) { @saved.set(Scorecard { layout }) }
