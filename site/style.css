@@ -53,6 +53,9 @@ main {
 @media (min-width: 58rem) and (height > 32rem) {
   .job { position: relative }
   .verdict { position: absolute; grid-area: 2 / 1 / 3 / 2; top: 0.7rem; left: 0.7rem; width: 17.5rem }
+  .job.editing { grid-template-columns: minmax(0, 1fr) 21rem; grid-template-rows: auto auto 1fr; column-gap: 1rem }
+  .job.editing .briefing { grid-column: 1 / -1 }
+  .job.editing .edit-panel { grid-area: 2 / 2 / 4 / 3 }
 }
 
 .tools { display: flex }

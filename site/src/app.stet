@@ -4,6 +4,7 @@ import widgets/tabs
 import widgets/toasts
 import widgets/tooltips
 import ./controls { Controls }
+import ./edit_panel { EditPanel }
 import ./game
 import ./help { Help }
 import ./job_bar { Briefing, Goals, JobTabs }
@@ -27,11 +28,11 @@ view Page() {
       <JobTabs/>
       <div class="tools"><SoundButton/><Help/></div>
     </header>
-    <tabs.Panel id="jobs" class="job">
+    <tabs.Panel id="jobs" class="job" class.editing={game.is_editing}>
       <Briefing/>
       <Stage/>
       <Goals/>
-      <Controls/>
+      if game.is_editing { <EditPanel/> } else { <Controls/> }
       <div class="verdict" role="status">
         if game.phase == :scored and game.outcome is some(outcome) {
           <Report tab={game.selected} outcome={outcome}/>

@@ -3,10 +3,10 @@ import ./rules/family { Family }
 import ./rules/umbrella { Umbrella }
 
 table Fate | label: Str {
-  opened | "opened"
-  strike | "struck"
-  dive | "dived"
-  unborn | "unreleased"
+  opened   | "opened"
+  strike   | "struck"
+  dive     | "dived"
+  unborn   | "unreleased"
 }
 
 const width = 260.0

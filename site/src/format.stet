@@ -11,6 +11,7 @@ pub fn wind(speed: F64) -> Text {
 }
 
 pub fn rain(slant: F64) -> Text {
+  if slant == 0.0 { return "Upright rain" }
   "Rain {slant.abs().atan().to_degrees().to_fixed(0)}° {arrow(slant, "↙", "↘")}"
 }
 

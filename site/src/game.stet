@@ -6,7 +6,7 @@ import ./rules/throw { Throw }
 import ./sound
 import ./tab { Tab }
 
-pub type Phase = aiming | flying | raining | scored
+pub type Phase = aiming | flying | raining | scored | editing
 
 const downpour = 2200ms
 const first_aim = Throw { angle: 45, strength: 65, spin: 0 }
@@ -27,6 +27,7 @@ pub live layout = progress.layout_of(@selected)
 pub live site = @layout.site()
 pub live whole_tick = @tick.floor().to_int_clamped(0, Int.max_value())
 pub live is_playing = @phase is :flying | :raining
+pub live is_editing = @phase == :editing
 pub live is_wet = @phase is :raining | :scored
 
 fn starting_aim(chosen: Tab) -> Throw { progress.standing(chosen).best else first_aim }
@@ -44,13 +45,14 @@ pub fn choose_tab(chosen: Tab) {
 
 pub fn start_on(chosen: Tab, throw: Throw) {
   forget_throw()
+  @phase = :aiming
   @selected = chosen
   @aim = throw
 }
 
 fn forget_throw() {
   play.stop()
-  @phase = :aiming
+  if not @is_editing { @phase = :aiming }
   @outcome = none
 }
 
@@ -61,8 +63,18 @@ task forget_throw_on_old_site {
   if @outcome is some(thrown) and thrown.site != @site { forget_throw() }
 }
 
+// The last throw stays in the picture, where it landed, to lay the site out by.
+pub fn start_editing() {
+  play.stop()
+  if @outcome is some(thrown) { @tick = last_tick(thrown) }
+  @phase = :editing
+}
+
+pub fn stop_editing() { @phase = :aiming }
+
 // A throw that's in the air isn't affected, so the next can be lined up while it lands.
 pub fn set_aim(throw: Throw) {
+  if @is_editing { return }
   @aim = throw
   @has_aimed = true
   if @phase == :scored { @phase = :aiming }
@@ -83,6 +95,7 @@ pub fn go_back_to(earlier: Checkpoint) {
 }
 
 pub fn throw_or_skip() {
+  if @is_editing { return }
   if not @is_playing { return play() }
   play.stop()
   finish()

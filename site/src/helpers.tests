@@ -10,6 +10,43 @@ pub fn copy_to_yours(tab: BrowserTab) {
   tab.click("Copy")
 }
 
+pub fn enter(tab: BrowserTab, field: Str, text: Str) {
+  tab.type(field, text)
+  tab.press_in(field, "enter")
+}
+
+pub fn add_prop(tab: BrowserTab, kind: Str, place: Str, height: Str? = none) {
+  tab.type("New prop", kind)
+  tab.type("New prop's place", place)
+  if height is some(text) { tab.type("New prop's height", text) }
+  tab.click("Add")
+}
+
+pub fn refusal(tab: BrowserTab) -> Text { tab.texts(css(".refusal")).join("") }
+
+// Lays out the site of the ticket's second case, in a browser whose Yours is still as it began.
+pub fn lay_out_lamp_and_barrow(tab: BrowserTab) {
+  choose_yours(tab)
+  tab.click("Edit")
+  enter(tab, "Path from, m", "6")
+  enter(tab, "Path to, m", "14.00")
+  enter(tab, "Wind, m/s", "-0.5")
+  enter(tab, "Rain, cm/m", "40")
+  enter(tab, "Generations", "4")
+  enter(tab, "Barrow 2 place", "8")
+  tab.click("Remove Post 1")
+  add_prop(tab, "Lamp", "12", height: "5")
+  tab.click("Done")
+}
+
+pub const lamp_and_barrow: List<Text> = [
+  "8.00 m of path", "15 umbrellas", "Wind 0.50 m/s ←", "Rain 22° ↘", "from 600",
+  "barrow translate(800 0)", "lamp translate(1200 -500)",
+]
+
+// Its goals and best on Yours, after 50/80/0.
+pub const at_par: List<Text> = ["★ 48%", "★★ 64%", "★★★ 79%", "Best 79%"]
+
 pub fn goals(tab: BrowserTab) -> List<Text> { tab.texts(css(".goals li")) }
 
 pub const no_par = "Keep 20% dry to set a par."

@@ -20,11 +20,15 @@ pub view JobTabs() {
     view label(tab) {
       standing = game.shown_standing(tab)
       match tab {
-        :job(job) => <span class="job-number"><span class="sr-only">"Job "</span>"{job.number()}"</span>
+        :job(job) => <span class="job-number">
+          <span class="sr-only">"Job "</span>"{job.number()}"
+        </span>
         :yours => <span class="tab-name">"Yours"</span>
       }
       <span class="job-stars">
-        if standing.stars_for(standing.best_percent else 0) is some(count) { <Stars count={count}/> }
+        if standing.stars_for(standing.best_percent else 0) is some(count) {
+          <Stars count={count}/>
+        }
       </span>
     }
   </tabs.Tabs>
@@ -46,7 +50,7 @@ pub view Briefing() {
     <p>{brief}</p>
     <ul class="facts">
       <li>"{format.meters(game.site.path.length())} of path"</li>
-      <li>"{most_umbrellas(game.site.generations)} umbrellas"</li>
+      <li>{most_umbrellas(game.site.generations).with_noun("umbrella", "umbrellas")}</li>
       <li>{format.wind(game.site.wind)}</li>
       <li>{format.rain(game.site.slant)}</li>
     </ul>

@@ -18,6 +18,7 @@ pub const commands: List<Command<Move>> = [
 var listener = Listener()
 
 pub fn press(event: KeyEvent) {
+  if game.is_editing { return }
   move = @listener.press(event, commands) else return
   aim = game.aim
   match move {

@@ -1,6 +1,7 @@
 // The buttons beside a site's name.
 import icons { Icon }
 import widgets/dialog
+import ./editor
 import ./game
 import ./rules/layout { Layout }
 import ./yours
@@ -12,6 +13,8 @@ pub view SiteTools() {
         <Icon name={icons.copy_plus}/>
         "Copy to Yours"
       </button>
+    } else if not game.is_editing {
+      <button class="small" on.click={editor.begin()}><Icon name={icons.pencil}/>"Edit"</button>
     }
   </div>
 }

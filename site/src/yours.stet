@@ -17,3 +17,5 @@ pub live challenge = if @card.best is some(best) { Challenge.of(@card.layout, be
 pub fn record(outcome: Outcome) { @saved.change(it => it.record(outcome)) }
 
 pub fn start_over(layout: Layout) { @saved.set(Scorecard { layout }) }
+
+pub fn change_to(layout: Layout) { @saved.change(it => it.change_to(layout)) }

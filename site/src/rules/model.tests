@@ -40,7 +40,8 @@ pub fn room_below(blocks: [Block], a: Vector, b: Vector) -> F64 {
 // Whether a point is on the ground or the outline of a block, to within a tenth of a millimeter.
 pub fn is_on_a_surface(blocks: [Block], at: Vector) -> Bool {
   at.y.abs() <= 0.01 or blocks.any(block => {
-    outside = max(max(block.left - at.x, at.x - block.right), max(block.bottom - at.y, at.y - block.top))
+    outside =
+      max(max(block.left - at.x, at.x - block.right), max(block.bottom - at.y, at.y - block.top))
     outside.abs() <= 0.01
   })
 }

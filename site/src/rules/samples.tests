@@ -3,7 +3,12 @@ import random
 import ./layout { Kind, Layout, Piece, Plan, barrow, lamp }
 
 pub const lamp_and_barrow = Plan {
-  from: 600, to: 1400, pieces: [barrow(800), lamp(1200, 500)], wind: -50, slant: 40, generations: 4,
+  from: 600,
+  to: 1400,
+  pieces: [barrow(800), lamp(1200, 500)],
+  wind: -50,
+  slant: 40,
+  generations: 4,
 }
 
 // Any allowed layout. Half of them have their props crowded into a few meters.

@@ -44,7 +44,7 @@ svg { display: block; width: 100%; touch-action: pinch-zoom }
 .raining .gloom, .scored .gloom { opacity: 0.48 }
 
 /* The last throw stays faintly, to aim the next one by. */
-.aiming .latest { opacity: 0.3 }
+.aiming .latest, .editing .latest { opacity: 0.3 }
 
 @media (max-width: 44rem) {
   .stage { margin-inline: -0.75rem; border-radius: 0 }

@@ -20,12 +20,13 @@ live zoom = @drag?.zoom else camera.zoom_for(height_to_show())
 
 // Otherwise canceling a drag would carry the last job's aim over to this one.
 task end_drag_with_job {
-  restart on game.selected, game.site
+  restart on game.selected, game.site, game.is_editing
 
   @drag = none
 }
 
 fn height_to_show() -> F64 {
+  if game.is_editing { return 0.0 }
   if game.phase != :aiming {
     return game.outcome?.family.height_from(game.whole_tick) else 0.0
   }
@@ -35,7 +36,7 @@ fn height_to_show() -> F64 {
 }
 
 fn start_drag(event: PointerEvent) {
-  if event.button != 0 or game.is_playing { return }
+  if event.button != 0 or game.is_playing or game.is_editing { return }
 
   // A second finger takes over the first one's drag, so that a pinch leaves the aim as it was.
   @drag = Drag { pointer: event.id, zoom: @zoom, before: @drag?.before else game.checkpoint() }
@@ -72,7 +73,11 @@ pub view Stage() {
       on.pointerup={end_drag(event, false)}
       on.pointercancel={end_drag(event, true)}
     >
-      <Clouds key={game.selected} slant={game.site.slant} is_overhead={game.phase != :aiming}/>
+      <Clouds
+        key={game.selected}
+        slant={game.site.slant}
+        is_overhead={game.phase is not :aiming | :editing}
+      />
       <g class="world" style.scale={@zoom} style.transform-origin="{camera.middle}px 0">
         <Backdrop is_seaside={scenery == :seaside}/>
         <rect class="gloom" x="-2000" y="-2600" width="5700" height="3100"/>

@@ -1,0 +1,113 @@
+// The fields that lay out a site by exact numbers.
+import icons { Icon }
+import ./editor
+import ./rules/editing { Setting }
+import ./rules/layout { Kind, Piece }
+
+// Meters, or meters a second. Its units are the rules' centimeters.
+type Meters = Decimal(2)
+
+table title(kind: Kind) -> Str {
+  :barrow => "Barrow"
+  :post   => "Post"
+  :lamp   => "Lamp"
+  :sign   => "Sign"
+}
+
+fn set(setting: Setting, value: Int) {
+  editor.propose(editing.changed(editor.plan, setting, value))
+}
+
+pub view EditPanel() {
+  <section class="edit-panel" aria-label="Edit your site">
+    <div class="bar">
+      <p class="refusal" role="alert">
+        if editor.refusal is some(fault) { {editor.reason(fault)} }
+      </p>
+      <button class="primary" autofocus on.click={editor.finish()}>"Done"</button>
+    </div>
+    <div class="settings">
+      <label>"Path from, m" <MetersField setting={:path_from} step="0.1"/></label>
+      <label>"Path to, m" <MetersField setting={:path_to} step="0.1"/></label>
+      <label>"Generations" <WholeField setting={:generations} step="1"/></label>
+      <label>"Wind, m/s" <MetersField setting={:wind} step="0.05"/></label>
+      <label>"Rain, cm/m" <WholeField setting={:slant} step="5"/></label>
+      <small>"Wind and rain below 0 go to the left."</small>
+    </div>
+    <div class="props" tabindex="-1">
+      <div class="prop headings" aria-hidden="true">
+        <span>"Prop"</span><span>"Place, m"</span><span>"Height, m"</span>
+      </div>
+      for at, piece in editor.plan.pieces key at { <PropRow at={at} piece={piece}/> }
+      <NewProp/>
+    </div>
+  </section>
+}
+
+view MetersField(setting: Setting, ...input) {
+  <input
+    type="number"
+    value={Meters.units(setting.value_in(editor.plan))}
+    on.change={set(setting, value.units)}
+    ...
+  />
+}
+
+view WholeField(setting: Setting, ...input) {
+  <input type="number" value={setting.value_in(editor.plan)} on.change={set(setting, value)} .../>
+}
+
+view PropRow(at: Size, piece: Piece) {
+  name = "{title(piece.kind)} {at + 1}"
+
+  <div class="prop">
+    <span>{name}</span>
+    <MetersField setting={:place(at)} step="0.1" aria-label="{name} place"/>
+    if piece.kind != :barrow {
+      <MetersField setting={:height(at)} step="0.1" aria-label="{name} height"/>
+    }
+    <button
+      class="ghost"
+      aria-label="Remove {name}"
+      on.click={editor.propose(editing.removed(editor.plan, at))}
+    >
+      <Icon name={icons.x}/>
+    </button>
+  </div>
+}
+
+// A prop is described before it's added, so that one that's refused leaves the par alone.
+view NewProp() {
+  var kind = Kind.barrow
+  var height = 200
+  var typed_place: Int? = none
+  live place = @typed_place else editing.roomiest_place(editor.plan, @kind, @height)
+
+  fn add() {
+    editor.propose(editing.added(editor.plan, @kind, @place, @height))
+    if editor.refusal is none { @typed_place = none }
+  }
+
+  <form class="prop" novalidate on.submit={add()}>
+    <select aria-label="New prop" value={edit @kind}>
+      for choice in Kind.all { <option value={choice.name}>{title(choice)}</option> }
+    </select>
+    <input
+      type="number"
+      step="0.1"
+      aria-label="New prop's place"
+      value={Meters.units(@place)}
+      on.change={@typed_place = value.units}
+    />
+    if @kind != :barrow {
+      <input
+        type="number"
+        step="0.1"
+        aria-label="New prop's height"
+        value={Meters.units(@height)}
+        on.change={@height = value.units}
+      />
+    }
+    <button>"Add"</button>
+  </form>
+}

@@ -1,0 +1,138 @@
+import test_tabs { BrowserTab, css, open_tab, role, wait }
+import ./helpers { add_prop, at_par, enter, goals, lamp_and_barrow, no_par, site, throw_and_skip }
+
+with test_tabs
+
+fn dry(tab: BrowserTab) -> List<Text> { tab.texts(css(".percent, .report dd.total")) }
+
+fn edit_a_proved_site() -> BrowserTab {
+  tab = open_tab("/")
+  helpers.lay_out_lamp_and_barrow(tab)
+  throw_and_skip(tab, 50, 80, 0)
+  tab.click("Edit")
+  tab
+}
+
+test "a site that's laid out by numbers gets its goals from the best throw, and survives a reload" {
+  tab = open_tab("/")
+  helpers.lay_out_lamp_and_barrow(tab)
+  expect site(tab) == lamp_and_barrow and tab.is_focused(role(:button, "Throw"))
+  throw_and_skip(tab, 45, 65, 0)
+  expect dry(tab) == ["44% dry", "3.53 m"]
+    and goals(tab) == ["★ 27%", "★★ 36%", "★★★ 44%", "Best 44%"]
+  throw_and_skip(tab, 50, 80, 0)
+  expect dry(tab) == ["79% dry", "6.34 m"] and goals(tab) == at_par
+  throw_and_skip(tab, 45, 65, 0)
+  tab.reload()
+  helpers.choose_yours(tab)
+  expect site(tab) == lamp_and_barrow and goals(tab) == at_par
+}
+
+test "a change clears the goals, the best and the last throw, and keeps the aim" {
+  tab = edit_a_proved_site()
+  enter(tab, "Path from, m", "6.0")
+  expect goals(tab) == at_par and tab.count(css(".member")) == 15
+  add_prop(tab, "Post", "7", height: "6.5")
+  expect goals(tab) == [no_par] and tab.count(css(".member, .ruler")) == 0
+  tab.click("Done")
+  expect helpers.readings(tab) == ["50°", "80%", "none"]
+  tab.click("Throw")
+  tab.click("Skip")
+  expect tab.is_visible("0 of 15 opened, sheltering") and tab.count(css(".tree .strike")) == 1
+  expect not tab.is_visible("Hint") and not tab.is_visible("Share")
+}
+
+test "a prop that would touch another is refused, which leaves the par" {
+  (kind, refused, allowed, why) = each(
+    ("Barrow", ("9.1", ""), ("9.2", ""), "Two barrows would touch."),
+    ("Post", ("11.5", "4.8"), ("11.5", "4.7"), "The post and the lamp would touch."),
+    ("Lamp", ("4", "1"), ("4", "1.3"), "The lamp would touch the truck."),
+  )
+
+  tab = edit_a_proved_site()
+  add_prop(tab, kind, refused.0, height: if kind == "Barrow" { none } else { some(refused.1) })
+  expect helpers.refusal(tab) == why and site(tab) == lamp_and_barrow and goals(tab) == at_par
+  add_prop(tab, kind, allowed.0, height: if kind == "Barrow" { none } else { some(allowed.1) })
+  expect helpers.refusal(tab) == "" and site(tab).size == 8 and goals(tab) == [no_par]
+}
+
+test "a number that breaks a limit is refused with its reason, and its field is put back" {
+  tab = edit_a_proved_site()
+  tries = [
+    ("Path to, m", "8.9", "The path has to end at least 3.00 m past its start."),
+    ("Path from, m", "3.9", "The path has to lie between 4.00 m and 16.50 m."),
+    ("Barrow 1 place", "16.6", "A prop has to stand between 4.00 m and 16.50 m."),
+    ("Barrow 1 place", "8.05", "Places and heights go in 10 cm steps."),
+    ("Lamp 2 height", "6.6", "A height has to be from 1.00 m to 6.50 m."),
+    ("Wind, m/s", "1.05", "Wind is up to 1 m/s either way, in steps of 0.05."),
+    ("Rain, cm/m", "-80", "Rain slants up to 75 cm a meter either way, in steps of 5."),
+    ("Generations", "6", "There are one to five generations."),
+  ]
+
+  for (field, text, why) in tries {
+    before = tab.value(field)
+    enter(tab, field, text)
+    expect helpers.refusal(tab) == why and tab.value(field) == before
+    expect site(tab) == lamp_and_barrow and goals(tab) == at_par
+  }
+}
+
+test "a number that's refused as Done is pressed still gets its reason" {
+  tab = edit_a_proved_site()
+  tab.type("Generations", "0")
+  tab.click("Done")
+  expect tab.has_text(css(".toast"), "one to five generations") and goals(tab) == at_par
+}
+
+test "Add finds room for a prop, until there are eight" {
+  tab = edit_a_proved_site()
+  for _ in 0..7 { tab.click("Add") }
+  expect tab.count(css(".barrow")) == 7 and helpers.refusal(tab) == "There's room for only 8 props."
+}
+
+test "a par has to score 20%" {
+  tab = open_tab("/")
+  helpers.choose_yours(tab)
+  tab.click("Edit")
+  tab.click("Remove Post 1")
+  tab.click("Remove Barrow 1")
+  for (field, text) in [
+    ("Generations", "1"), ("Rain, cm/m", "0"), ("Path from, m", "4"), ("Path to, m", "12.5"),
+  ] {
+    enter(tab, field, text)
+  }
+
+  tab.click("Done")
+  expect site(tab) == ["8.50 m of path", "1 umbrella", "No wind", "Upright rain", "from 400"]
+  throw_and_skip(tab, 45, 65, 0)
+  expect tab.count(css(".member")) == 1 and dry(tab) == ["20% dry", "1.70 m"]
+  expect goals(tab) == ["★ 12%", "★★ 16%", "★★★ 20%", "Best 20%"]
+
+  tab.click("Edit")
+  enter(tab, "Path to, m", "12.6")
+  tab.click("Done")
+  throw_and_skip(tab, 45, 65, 0)
+  expect goals(tab) == [no_par, "Best 19%"] and not tab.is_visible("Share")
+}
+
+test "while editing, nothing aims or throws, and a throw that was in the air still counts" {
+  tab = open_tab("/")
+  helpers.choose_yours(tab)
+  helpers.aim(tab, 53, 77, 25)
+  tab.click("Throw")
+  tab.click("Edit")
+  for key in ["w", "d", "e", "t"] { tab.press(key) }
+  tab.point_at(css(".stage > svg"), 900.0, -500.0)
+  tab.pointer_down()
+  tab.pointer_up()
+  wait(12s)
+  expect tab.count(css(".report, .sights, #throw")) == 0 and goals(tab).last() == "Best 99%"
+  tab.click("Done")
+  expect helpers.readings(tab) == ["53°", "77%", "25°/s right"] and tab.is_visible("Throw")
+}
+
+test "choosing another tab ends the editing" {
+  tab = edit_a_proved_site()
+  helpers.choose_job(tab, 1)
+  expect tab.is_visible("Throw") and not tab.is_visible("Done")
+}
