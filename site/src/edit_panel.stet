@@ -38,7 +38,7 @@ pub view EditPanel() {
       <div class="prop headings" aria-hidden="true">
         <span>"Prop"</span><span>"Place, m"</span><span>"Height, m"</span>
       </div>
-      for at, piece in editor.plan.pieces key at { <PropRow at={at} piece={piece}/> }
+      for at, piece in editor.shown_plan.pieces key at { <PropRow at={at} piece={piece}/> }
       <NewProp/>
     </div>
   </section>
@@ -47,14 +47,19 @@ pub view EditPanel() {
 view MetersField(setting: Setting, ...input) {
   <input
     type="number"
-    value={Meters.units(setting.value_in(editor.plan))}
+    value={Meters.units(setting.value_in(editor.shown_plan))}
     on.change={set(setting, value.units)}
     ...
   />
 }
 
 view WholeField(setting: Setting, ...input) {
-  <input type="number" value={setting.value_in(editor.plan)} on.change={set(setting, value)} .../>
+  <input
+    type="number"
+    value={setting.value_in(editor.shown_plan)}
+    on.change={set(setting, value)}
+    ...
+  />
 }
 
 view PropRow(at: Size, piece: Piece) {

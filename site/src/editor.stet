@@ -1,30 +1,78 @@
-// Editing Yours: each change is made at once, or else refused with its reason.
+// Editing Yours: each change is saved as it's made, or else refused with its reason.
 import widgets/toasts
 import ./format { meters }
 import ./game
+import ./rules/editing
+import ./rules/geometry { Vector }
 import ./rules/layout { Fault, Layout, Plan }
+import ./scene/grips { Grip }
 import ./yours
 
 pub live plan = yours.card.layout.plan
 
 // Why the latest change wasn't made.
-pub var refusal: Fault? = none
+var last_refusal: Fault? = none
+
+// A drag is only shown until it's let go, so one that's canceled has nothing to undo.
+pub data Drag { pointer: Int, grip: Grip, start: Vector, wanted: Plan, has_moved: Bool = false }
+
+pub var drag: Drag? = none
+
+pub live shown_plan = @drag?.wanted else @plan
+
+pub live refusal = if @drag is some(held) { held.wanted.fault() } else { @last_refusal }
+
+// The site as it would be if the drag were let go now.
+pub live shown_site = if @drag is some(held) and Layout.of(held.wanted) is some(draft) {
+  draft.site()
+} else {
+  game.site
+}
+
+// Otherwise letting go would bring back the site that the drag began on.
+task end_drag_with_site {
+  restart on @plan, game.is_editing
+
+  cancel_drag()
+}
 
 pub fn begin() {
-  @refusal = none
+  @last_refusal = none
   game.start_editing()
 }
 
 pub fn finish() {
   // Pressing Done enters what's in a field, so there may have been no time to read this.
-  if @refusal is some(fault) { toasts.show("Your last change wasn't made. {reason(fault)}") }
+  if @last_refusal is some(fault) { toasts.show("Your last change wasn't made. {reason(fault)}") }
   game.stop_editing()
 }
 
 pub fn propose(wanted: Plan) {
-  @refusal = wanted.fault()
+  @last_refusal = wanted.fault()
   if Layout.of(wanted) is some(allowed) { yours.change_to(allowed) }
 }
+
+pub fn grab(pointer: Int, grip: Grip, start: Vector) {
+  @drag = Drag { pointer, grip, start, wanted: @plan }
+}
+
+// A press that wobbles by less than `slack` is a tap, which mustn't cost the maker their par.
+pub fn drag_to(pointer: Int, point: Vector, slack: F64) {
+  held = @drag else return
+  by = point - held.start
+  if held.pointer != pointer or (not held.has_moved and by.length() < slack) { return }
+  wanted = editing.changed(@plan, held.grip.setting, held.grip.dragged(@plan, by))
+  @drag = Drag { ..held, wanted, has_moved: true }
+}
+
+pub fn let_go(pointer: Int) {
+  held = @drag else return
+  if held.pointer != pointer { return }
+  @drag = none
+  if held.has_moved { propose(held.wanted) }
+}
+
+pub fn cancel_drag() { @drag = none }
 
 pub fn reason(fault: Fault) -> Text {
   bounds = "between {meters(layout.nearest)} and {meters(layout.furthest)}"

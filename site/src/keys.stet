@@ -1,5 +1,6 @@
 // The keyboard's shortcuts. The arrows are left to the sliders and the tabs.
 import widgets/shortcuts { Command, Listener }
+import ./editor
 import ./game
 import ./rules/throw { Throw }
 
@@ -18,7 +19,11 @@ pub const commands: List<Command<Move>> = [
 var listener = Listener()
 
 pub fn press(event: KeyEvent) {
-  if game.is_editing { return }
+  if game.is_editing {
+    if event.key == "Escape" { editor.cancel_drag() }
+    return
+  }
+
   move = @listener.press(event, commands) else return
   aim = game.aim
   match move {

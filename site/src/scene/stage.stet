@@ -1,10 +1,12 @@
 // The picture of the site, in which the aim can be dragged.
+import ../editor
 import ../game
 import ../rules/jobs { Job }
 import ../rules/throw { Throw }
 import ./backdrop { Backdrop }
 import ./camera
 import ./clouds { Clouds }
+import ./knobs { Knobs }
 import ./props { Concrete, PropPicture, Thrower, Windsock }
 import ./rainfall { Damage, Rain, Ruler }
 import ./sights { Sights }
@@ -36,7 +38,8 @@ fn height_to_show() -> F64 {
 }
 
 fn start_drag(event: PointerEvent) {
-  if event.button != 0 or game.is_playing or game.is_editing { return }
+  if game.is_editing { return knobs.press(event) }
+  if event.button != 0 or game.is_playing { return }
 
   // A second finger takes over the first one's drag, so that a pinch leaves the aim as it was.
   @drag = Drag { pointer: event.id, zoom: @zoom, before: @drag?.before else game.checkpoint() }
@@ -44,12 +47,17 @@ fn start_drag(event: PointerEvent) {
 }
 
 fn follow_drag(event: PointerEvent) {
+  if game.is_editing { return knobs.follow(event) }
   if @drag?.pointer != event.id or game.is_playing { return }
   target = camera.site_point(event.x, event.y, event.width, @zoom)
   game.set_aim(Throw.opening_at(target, game.aim.spin))
 }
 
 fn end_drag(event: PointerEvent, is_canceled: Bool) {
+  if game.is_editing {
+    return if is_canceled { editor.cancel_drag() } else { editor.let_go(event.id) }
+  }
+
   held = @drag else return
   if held.pointer != event.id { return }
   if is_canceled { game.go_back_to(held.before) }
@@ -75,7 +83,7 @@ pub view Stage() {
     >
       <Clouds
         key={game.selected}
-        slant={game.site.slant}
+        slant={editor.shown_site.slant}
         is_overhead={game.phase is not :aiming | :editing}
       />
       <g class="world" style.scale={@zoom} style.transform-origin="{camera.middle}px 0">
@@ -83,6 +91,7 @@ pub view Stage() {
         <rect class="gloom" x="-2000" y="-2600" width="5700" height="3100"/>
         <Ground/>
         <Umbrellas/>
+        if game.is_editing { <Knobs/> }
       </g>
     </svg>
     if game.outcome is some(outcome) {
@@ -92,7 +101,7 @@ pub view Stage() {
 }
 
 view Ground() {
-  <Concrete path={game.site.path}/>
+  <Concrete path={editor.shown_site.path}/>
   if game.outcome is some(outcome) {
     if game.is_wet {
       <Damage outcome={outcome} is_falling={game.phase == :raining}/>
@@ -101,8 +110,8 @@ view Ground() {
       <Ruler path={outcome.site.path} dry={outcome.dry_stretches()}/>
     }
   }
-  <Windsock wind={game.site.wind}/>
-  for i, prop in game.site.props key i { <PropPicture prop={prop}/> }
+  <Windsock wind={editor.shown_site.wind}/>
+  for i, prop in editor.shown_site.props key i { <PropPicture prop={prop}/> }
   if game.phase == :aiming {
     <Sights site={game.site} aim={game.aim} has_tip={not game.has_aimed and game.outcome is none}/>
     <UmbrellaPicture generation={1} pose={game.aim.launch().pose_at(0)} openness={0.0}/>
