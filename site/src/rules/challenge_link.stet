@@ -1,0 +1,30 @@
+// A challenge as a code for a link: a checksum, "_", and its site and par as JSON in base64.
+// Without the checksum, a slip in one character could make another allowed site.
+import codec
+import crc
+import json { Json }
+import ./challenge { Challenge }
+import ./layout { Layout }
+import ./throw { Throw }
+
+data Contents { layout: Layout, par: Throw }
+Contents is Json { is_saved = true }
+
+fn seal(bytes: [u8]) -> Text {
+  "{crc.crc32(0, bytes)}_{codec.base64_with(bytes, codec.base64_url_safe)}"
+}
+
+fn unseal(code: Str) -> List<u8>? {
+  (checksum, some(body)) = code.cut('_') else return none
+  bytes = try codec.from_base64_exact(body, codec.base64_url_safe)
+  if checksum.to_int() == Int(crc.crc32(0, bytes)) { bytes } else { none }
+}
+
+pub fn write(challenge: Challenge) -> Text {
+  seal(json.encode(Contents { layout: challenge.layout, par: challenge.par }))
+}
+
+pub fn parse(code: Str) -> Challenge? {
+  contents = try json.try_decode<Contents>(try (try unseal(code)).utf8())
+  Challenge.of(contents.layout, contents.par)
+}
