@@ -61,6 +61,7 @@ main {
 .tools { display: flex }
 
 /* Notices go below the row of jobs, since their usual corner is where Throw is. */
+.toast { overflow-wrap: anywhere }
 .toasts { --toasts-inset: 7.25rem 1rem auto auto }
 
 @media (max-width: 44rem) {
@@ -69,4 +70,9 @@ main {
   .masthead h1 { font-size: 1.1rem }
   .masthead [role=tablist] { order: 1; width: 100%; justify-content: space-between; gap: 0 }
   .masthead [role=tab] { min-width: 0; flex: auto; padding-inline: 0.1rem }
+}
+
+/* Otherwise the tools take a row of their own, and push the site's buttons under the notices. */
+@media (max-width: 23rem) {
+  .masthead h1 { font-size: 0.95rem }
 }

@@ -9,7 +9,7 @@ import ./tab { Tab }
 pub type Phase = aiming | flying | raining | scored | editing
 
 const downpour = 2200ms
-const first_aim = Throw { angle: 45, strength: 65, spin: 0 }
+pub const first_aim = Throw { angle: 45, strength: 65, spin: 0 }
 
 pub var selected = Tab.job(progress.first_job_without_stars())
 pub var aim = starting_aim(@selected)
@@ -61,6 +61,12 @@ task forget_throw_on_old_site {
   restart on @site
 
   if @outcome is some(thrown) and thrown.site != @site { forget_throw() }
+}
+
+task leave_lost_challenge {
+  run while not progress.tabs.has(@selected)
+
+  choose_tab(:yours)
 }
 
 // The last throw stays in the picture, where it landed, to lay the site out by.

@@ -2,18 +2,17 @@
 import widgets/tabs
 import ./format
 import ./game
+import ./progress
 import ./rules/family { most_umbrellas }
 import ./rules/goals
-import ./rules/jobs { Job }
 import ./site_tools { SiteTools }
 import ./stars { Stars }
-import ./tab { Tab }
 
 pub view JobTabs() {
   <tabs.Tabs
     id="jobs"
     aria-label="Jobs"
-    items={Job.all.map(job => Tab.job(job)) + [Tab.yours]}
+    items={progress.tabs}
     selected={game.selected}
     on.select={game.choose_tab(value)}
   >
@@ -24,6 +23,7 @@ pub view JobTabs() {
           <span class="sr-only">"Job "</span>"{job.number()}"
         </span>
         :yours => <span class="tab-name">"Yours"</span>
+        :challenge => <span class="tab-name">"Challenge"</span>
       }
       <span class="job-stars">
         if standing.stars_for(standing.best_percent else 0) is some(count) {
@@ -38,6 +38,8 @@ fn title_and_brief() -> (Text, Text) {
   match game.selected {
     :job(job) => (job.title, job.brief())
     :yours => ("Your Site", "Lay out a site, prove it with a throw, and challenge a friend.")
+    :challenge =>
+      ("A Friend's Site", "Match their throw for three stars, or beat it and send it back.")
   }
 }
 

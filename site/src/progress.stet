@@ -2,6 +2,7 @@
 // throw always has the same outcome.
 import json { Json }
 import storage
+import ./received
 import ./rules/goals { Goals }
 import ./rules/jobs { Job }
 import ./rules/layout { Layout }
@@ -25,10 +26,16 @@ fn stars(job: Job) -> Int { job.stars_for(@percents[Int(job)] else 0) }
 
 pub fn first_job_without_stars() -> Job { Job.all.first_where(job => stars(job) == 0) else :garden }
 
+pub live tabs: List<Tab> = Job.all.map(job => Tab.job(job))
+  + if received.challenge is none { [Tab.yours] } else { [Tab.yours, Tab.challenge] }
+
 pub fn layout_of(tab: Tab) -> Layout {
   match tab {
     :job(job) => job.layout()
     :yours => yours.card.layout
+
+    // There's none only if storage has just been cleared or damaged, and the game then moves on.
+    :challenge => received.challenge?.layout else yours.card.layout
   }
 }
 
@@ -51,6 +58,12 @@ pub fn standing(tab: Tab) -> Standing {
       goals: yours.challenge?.goals,
       hint: yours.challenge?.par,
     }
+    :challenge => Standing {
+      best: received.best,
+      best_percent: received.best_percent,
+      goals: received.challenge?.goals,
+      hint: received.challenge?.par,
+    }
   }
 }
 
@@ -58,6 +71,7 @@ pub fn record(tab: Tab, outcome: Outcome) {
   match tab {
     :job(job) => record_job(job, outcome)
     :yours => yours.record(outcome)
+    :challenge => received.record(outcome)
   }
 }
 

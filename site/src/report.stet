@@ -5,10 +5,11 @@ import ./family_tree { FamilyTree }
 import ./format { meters }
 import ./game
 import ./progress
+import ./received
 import ./rules/goals { least_par }
 import ./rules/outcome { Outcome }
 import ./rules/throw { Throw }
-import ./sharing { ShareButton }
+import ./sharing { ShareButton, ShareChallengeButton }
 import ./stars { Stars }
 import ./tab { Tab }
 
@@ -37,12 +38,20 @@ pub view Report(tab: Tab, outcome: Outcome) {
     </dl>
     if standing.goals is none {
       <p class="par">"Keep {least_par}% dry to set a par, and you can share this site."</p>
+    } else if tab == :challenge
+        and received.challenge is some(sent)
+        and outcome.dry_length > sent.par_length {
+      <p class="par">"That beat par by {meters(outcome.dry_length - sent.par_length)}."</p>
     }
     <div class="buttons">
       if stars < 3 and standing.hint is some(hint) {
         <button class="small" on.click={take_hint(hint)}>"Hint"</button>
       }
-      if tab is :job(job) { <ShareButton job={job} throw={outcome.throw}/> }
+      if tab is :job(job) {
+        <ShareButton job={job} throw={outcome.throw}/>
+      } else {
+        <ShareChallengeButton/>
+      }
       if stars > 0 and tab.next_job() is some(next) {
         <button class="small" class.primary={stars == 3} on.click={go_to(next)}>
           "Next job"

@@ -1,28 +1,52 @@
-// Links that line up a throw for a friend.
+// Links that line up a throw for a friend, or set them a challenge.
 import browser
 import router
 import widgets/toasts
 import ./game
+import ./received
+import ./rules/challenge { Challenge }
+import ./rules/challenge_link
 import ./rules/jobs { Job }
 import ./rules/link
 import ./rules/throw { Throw }
+import ./yours
 
-action copy_link(job: Job, throw: Throw) {
+// The link's parameter is named for what it holds, which is "throw" or "challenge".
+action copy_link(holds: Text, code: Text) {
   skip if running
 
-  address = "{window.location.origin}{window.location.pathname}?throw={link.write(job, throw)}"
+  address = "{window.location.origin}{window.location.pathname}?{holds}={code}"
   if await Clipboard.write(address) {
-    toasts.show("A link to this throw is copied.", kind: :success)
+    toasts.show("A link to this {holds} is copied.", kind: :success)
   } else {
     toasts.show("Copy this link: {address}", duration: 30s)
   }
 }
 
 task follow_link {
-  code = router.query("throw") else return
+  (challenge, throw) = (router.query("challenge"), router.query("throw"))
+  if challenge is none and throw is none { return }
 
   // The link is used up, so that a reload doesn't lead back to it.
   router.replace("?")
+  if challenge is some(code) {
+    open_challenge(code)
+  } else if throw is some(code) {
+    line_up_throw(code)
+  }
+}
+
+fn open_challenge(code: Str) {
+  sent = challenge_link.parse(code) else {
+    toasts.show("That link is damaged, or doesn't hold a fair challenge.", kind: :warning)
+    return
+  }
+
+  received.accept(sent)
+  game.start_on(:challenge, game.first_aim)
+}
+
+fn line_up_throw(code: Str) {
   (job, throw) = link.parse(code) else {
     toasts.show("That link doesn't hold a throw.", kind: :warning)
     return
@@ -48,5 +72,21 @@ task withdraw_invitation {
 }
 
 pub view ShareButton(job: Job, throw: Throw) {
-  <button class="small" on.click={copy_link(job, throw)}>"Share"</button>
+  <button class="small" on.click={copy_link("throw", link.write(job, throw))}>"Share"</button>
+}
+
+live challenge_to_send: Challenge? = match game.selected {
+  :job(_) => none
+  :yours => yours.challenge
+  :challenge => received.challenge?.passed_on(received.best)
+}
+
+// It doesn't appear during the throw that sets the first par, which would give that away.
+pub view ShareChallengeButton() {
+  if @challenge_to_send is some(challenge)
+      and game.shown_standing(game.selected).goals is not none {
+    <button class="small" on.click={copy_link("challenge", challenge_link.write(challenge))}>
+      "Share"
+    </button>
+  }
 }

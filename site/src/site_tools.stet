@@ -4,6 +4,7 @@ import widgets/dialog
 import ./editor
 import ./game
 import ./rules/layout { Layout }
+import ./sharing { ShareChallengeButton }
 import ./yours
 
 pub view SiteTools() {
@@ -16,6 +17,7 @@ pub view SiteTools() {
     } else if not game.is_editing {
       <button class="small" on.click={editor.begin()}><Icon name={icons.pencil}/>"Edit"</button>
     }
+    <ShareChallengeButton/>
   </div>
 }
 
