@@ -28,7 +28,7 @@ main {
   display: grid;
   gap: 0;
   justify-items: center;
-  min-width: 2.6rem;
+  min-width: 2.2rem;
   height: auto;
   margin: 0;
   padding: 0.25rem 0.3rem;
@@ -49,10 +49,13 @@ main {
 .generation-4 { --cloth: #3568e0 }
 .generation-5 { --cloth: #b044c9 }
 
-/* On a wide screen the report lies over the sky above the truck, where no umbrella can perch. */
+/* On a wide screen the report lies over a corner of the sky, if one has no tall prop under it. */
 @media (min-width: 58rem) and (height > 32rem) {
   .job { position: relative }
-  .verdict { position: absolute; grid-area: 2 / 1 / 3 / 2; top: 0.7rem; left: 0.7rem; width: 17.5rem }
+  .top_left, .top_right { position: absolute; grid-area: 2 / 1 / 3 / 2; top: 0.7rem; width: 17.5rem }
+  .top_left { left: 0.7rem }
+  .top_right { right: 0.7rem }
+  .below { width: 26rem; margin-inline: auto }
   .job.editing { grid-template-columns: minmax(0, 1fr) 21rem; grid-template-rows: auto auto 1fr; column-gap: 1rem }
   .job.editing .briefing { grid-column: 1 / -1 }
   .job.editing .edit-panel { grid-area: 2 / 2 / 4 / 3 }

@@ -33,7 +33,7 @@ view Page() {
       <Stage/>
       <Goals/>
       if game.is_editing { <EditPanel/> } else { <Controls/> }
-      <div class="verdict" role="status">
+      <div class="verdict {report.spot_for(game.site).name}" role="status">
         if game.phase == :scored and game.outcome is some(outcome) {
           <Report tab={game.selected} outcome={outcome}/>
         }

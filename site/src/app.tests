@@ -1,5 +1,6 @@
 import test_tabs { BrowserTab, css, open_blank_tab, open_tab, wait }
 import ./helpers { choose_job, throw_and_skip }
+import ./rules/challenge_link { forged_with_posts, short_posts }
 
 with test_tabs
 
@@ -69,4 +70,32 @@ test "in any window, the whole picture and Throw can be seen together" {
   (picture, throw) = (tab.bounding_box(css(".stage")), tab.bounding_box(css("#throw")))
   expect throw.y + throw.height - picture.y <= F64(height)
   expect not tab.overflows_horizontally(css("html"))
+}
+
+test "in any window, a challenge and the editor fit, and the notices cover none of the controls" {
+  (width, height) = windows[each(0..windows.size)]
+  tab = open_window(width, height, "/?challenge={forged_with_posts(short_posts(6))}")
+  tab.click("Share")
+  wait(1s)
+  notice = tab.bounding_box(css(".toast"))
+  expect not tab.bounding_boxes(css(".masthead button, .job button")).any(it => it.overlaps(notice))
+  expect not tab.overflows_horizontally(css("[role=tablist]"))
+
+  helpers.copy_to_yours(tab)
+  tab.click("Edit")
+  expect not tab.overflows_horizontally(css("html"))
+
+  // The reason is in sight even from the last of the fields.
+  tab.click("Add")
+  reason = tab.bounding_box(css(".refusal"))
+  expect reason.height > 0.0 and 0.0 <= reason.y and reason.y + reason.height <= F64(height)
+}
+
+test "nothing that a person does at random from the editor breaks the page" {
+  set_time_limit(120s)
+  tab = open_tab("/?challenge={forged_with_posts(short_posts(1))}")
+  tab.set_frame_rate(5)
+  helpers.choose_yours(tab)
+  tab.click("Edit")
+  tab.run_random_steps(40)
 }

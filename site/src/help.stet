@@ -31,6 +31,9 @@ pub view Help() {
         <li>
           "Only open canopies stop the rain, and it slants. Your score is the length of path that stays dry, with overlaps counted once."
         </li>
+        <li>
+          "On Yours, press Edit and lay out a site of your own, by its knobs or its numbers. Your best throw there is its par, once it keeps 20% dry, and Share then challenges a friend to match it."
+        </li>
       </ul>
       <shortcuts.Sheet class="keys" commands={keys.commands}/>
       <button class="primary" on.click={@is_open = false}>"Back to work"</button>

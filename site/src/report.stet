@@ -7,11 +7,27 @@ import ./game
 import ./progress
 import ./received
 import ./rules/goals { least_par }
+import ./rules/ground { Site }
 import ./rules/outcome { Outcome }
 import ./rules/throw { Throw }
+import ./scene/camera
 import ./sharing { ShareButton, ShareChallengeButton }
 import ./stars { Stars }
 import ./tab { Tab }
+
+pub type Spot = top_left | top_right | below
+
+// Where a wide screen has the report, so that it hides no prop, nor what struck or perched on one.
+// At its largest, it reaches 6 m in from the picture's side, and down to 1.5 m.
+pub fn spot_for(site: Site) -> Spot {
+  (left, right) = camera.sides(1.0)
+  tall = site.props
+    .filter(prop => prop != :truck)
+    .flat_map(prop => prop.blocks())
+    .filter(block => block.top > 150.0)
+  if tall.all(block => block.left > left + 600.0) { return :top_left }
+  if tall.all(block => block.right < right - 600.0) { :top_right } else { :below }
+}
 
 pub view Report(tab: Tab, outcome: Outcome) {
   standing = progress.standing(tab)

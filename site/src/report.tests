@@ -1,5 +1,6 @@
 import test_tabs { becomes_true, css, open_tab, role }
 import ./helpers
+import ./rules/jobs { Job }
 
 with test_tabs
 
@@ -93,4 +94,22 @@ test "a hint sets the foreman's angle and spin, and leaves the strength" {
   tab.click("Throw")
   tab.click("Skip")
   expect tab.has_text(css(".remark"), "kettle") and not tab.is_visible("Hint")
+}
+
+test "on every job, the report is in the sky above the truck" {
+  expect Job.all.all(job => spot_for(job.site()) == :top_left)
+}
+
+test "on a maker's site, it keeps clear of the tall props" {
+  places = each("4", "4 16", "6.6").words().list()
+  tab = open_tab("/")
+  tab.resize(940, 600)
+  helpers.choose_yours(tab)
+  tab.click("Edit")
+  for place in places { helpers.add_prop(tab, "Lamp", place, height: "6.5") }
+  tab.click("Done")
+  helpers.throw_and_skip(tab, 85, 30, 0)
+  lamps = tab.bounding_boxes(css(".lamp"))
+  expect lamps.size == places.size
+  expect not lamps.any(lamp => lamp.overlaps(tab.bounding_box(css(".report"))))
 }
