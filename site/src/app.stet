@@ -5,6 +5,7 @@ import widgets/toasts
 import widgets/tooltips
 import ./controls { Controls }
 import ./edit_panel { EditPanel }
+import ./editor
 import ./game
 import ./help { Help }
 import ./job_bar { Briefing, Goals, JobTabs }
@@ -20,6 +21,13 @@ claim before Window.next_frame() { progress.record called }
 
 // A copy never replaces the player's own site unless they've agreed.
 claim before yours.start_over(_) { dialog.confirm returned true }
+
+// Nothing else changes that site but its editor, so no link can.
+claim never uses yours.change_to except [editor.propose]
+
+// Whatever is played on Yours or a challenge, a job's best comes only of a throw on that job's
+// site.
+claim before progress.record_job(job, outcome) { identical(outcome.site, job.site()) }
 
 view Page() {
   <main on.keydown={keys.press(event)}>

@@ -44,6 +44,6 @@ pub fn Challenge.passed_on(self, best: Throw?) -> Challenge {
   }
 
   throw = best else return self
-  raised = Challenge.of(@layout, throw) else return self
-  if raised.par_length > @par_length { raised } else { self }
+  if not Outcome(@layout.site(), throw).beats(@par) { return self }
+  Challenge.of(@layout, throw) else panic("a throw that beats a par is good enough to be one")
 }

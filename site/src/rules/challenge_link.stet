@@ -20,6 +20,12 @@ fn unseal(code: Str) -> List<u8>? {
   if checksum.to_int() == Int(crc.crc32(0, bytes)) { bytes } else { none }
 }
 
+proof fn unseals(bytes: [u8]) {
+  claim unseal(seal(bytes)) == some(bytes)
+
+  codec.base64_round_trip(bytes, codec.base64_url_safe)
+}
+
 pub fn write(challenge: Challenge) -> Text {
   seal(json.encode(Contents { layout: challenge.layout, par: challenge.par }))
 }
@@ -27,4 +33,16 @@ pub fn write(challenge: Challenge) -> Text {
 pub fn parse(code: Str) -> Challenge? {
   contents = try json.try_decode<Contents>(try (try unseal(code)).utf8())
   Challenge.of(contents.layout, contents.par)
+}
+
+// A friend gets the very site and par that were sent, so any throw scores there what it did here.
+pub proof fn arrives_whole(sent: Challenge) {
+  claim if write(sent) returns code and parse(code) returns parsed {
+    parsed is some(got)
+      and identical(got.layout.site(), sent.layout.site())
+      and got.par == sent.par
+      and got.goals == sent.goals
+  }
+
+  unseals(json.encode(Contents { layout: sent.layout, par: sent.par }))
 }

@@ -52,6 +52,8 @@ test "a code with a true checksum is still refused if it breaks a limit, or its 
       forged("1400", "600"),
       forged("1400", "9223372036854775800"),
       forged("-50", "-105"),
+      forged("-50", "{Int.min_value()}"),
+      forged(":40,", ":{Int.min_value()},"),
       forged(":4}", ":60}"),
       forged(":80,", ":101,"),
       forged("barrow", "truck"),

@@ -98,9 +98,9 @@ spec fn keeps_the_limits(plan: Plan) -> Bool {
     and plan.from + 300 <= plan.to <= 1650
     and plan.from % 10 == 0
     and plan.to % 10 == 0
-    and plan.wind.abs() <= 100
+    and -100 <= plan.wind <= 100
     and plan.wind % 5 == 0
-    and plan.slant.abs() <= 75
+    and -75 <= plan.slant <= 75
     and plan.slant % 5 == 0
     and 1 <= plan.generations <= 5
     and plan.pieces.size <= 8
