@@ -93,13 +93,14 @@ view NewProp() {
     if editor.refusal is none { @typed_place = none }
   }
 
-  <form class="prop" novalidate on.submit={add()}>
+  <form class="prop" on.submit={add()}>
     <select aria-label="New prop" value={edit @kind}>
       for choice in Kind.all { <option value={choice.name}>{title(choice)}</option> }
     </select>
     <input
       type="number"
       step="0.1"
+      required
       aria-label="New prop's place"
       value={Meters.units(@place)}
       on.change={@typed_place = value.units}
@@ -108,6 +109,7 @@ view NewProp() {
       <input
         type="number"
         step="0.1"
+        required
         aria-label="New prop's height"
         value={Meters.units(@height)}
         on.change={@height = value.units}

@@ -84,6 +84,17 @@ test "a number that's refused as Done is pressed still gets its reason" {
   expect tab.has_text(css(".toast"), "one to five generations") and goals(tab) == at_par
 }
 
+test "Add doesn't fall back on an earlier place if what's typed can't be read" {
+  tab = edit_a_proved_site()
+  for place in ["9.205", "", "9.25"] {
+    add_prop(tab, "Barrow", place)
+    expect site(tab) == lamp_and_barrow and goals(tab) == at_par
+  }
+
+  add_prop(tab, "Barrow", "9.2")
+  expect site(tab).last() == "barrow translate(920 0)"
+}
+
 test "Add finds room for a prop, until there are eight" {
   tab = edit_a_proved_site()
   for _ in 0..7 { tab.click("Add") }
