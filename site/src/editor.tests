@@ -124,6 +124,7 @@ test "a par has to score 20%" {
   tab.click("Done")
   throw_and_skip(tab, 45, 65, 0)
   expect goals(tab) == [no_par, "Best 19%"] and not tab.is_visible("Share")
+  expect tab.has_text(css(".remark"), "one umbrella")
 }
 
 test "while editing, nothing aims or throws, and a throw that was in the air still counts" {

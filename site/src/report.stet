@@ -100,5 +100,6 @@ fn remark(outcome: Outcome, stars: Int) -> Text {
   }
 
   if tally.off_path > tally.doubled { return "“That's a lot of very dry mud. Aim for the path.”" }
+  if family.full_size() == 1 { return "“That's a lot of path for one umbrella.”" }
   "“They're huddling. Spread them out more.”"
 }
