@@ -1,6 +1,10 @@
 import test_tabs { BrowserTab, css, open_tab, wait }
+import ./format
 import ./helpers { at_par, choose_yours, goals, lamp_and_barrow, no_par, site, throw_and_skip }
 import ./rules/challenge_link { forged, forged_with_posts, short_posts }
+import ./rules/jobs { Job }
+import ./rules/layout { Plan, post }
+import ./rules/samples
 
 with test_tabs
 
@@ -78,6 +82,7 @@ test "a challenge that comes back leaves Yours alone, and a bad link leaves ever
     link[..link.size * 2 / 3] + "",
     "/?challenge={forged_with_posts(short_posts(7))}",
     "/?challenge={forged_with_posts([(700, 650)])}",
+    "/?challenge={forged("-50", "{Int.min_value()}")}",
     "/?challenge=",
   ]
 
@@ -152,4 +157,20 @@ test "a challenge can be played even if the browser won't save it" {
   tab.visit(with_par(50, 80))
   throw_and_skip(tab, 50, 80, 0)
   expect site(tab) == lamp_and_barrow and goals(tab) == at_par
+}
+
+test "the largest challenge opens, and plays through to three stars" {
+  set_time_limit(120s)
+  mile = Job.mile.layout().plan
+  plan = Plan { ..mile, pieces: mile.pieces + [post(1600, 650), post(1630, 650), post(1650, 650)] }
+  sent = Challenge.of(samples.allowed(plan), Job.mile.foreman_throw) else panic("it has a par")
+  tab = open_tab("/?challenge={challenge_link.write(sent)}")
+  helpers.aim(tab, 23, 88, -10)
+  tab.set_frame_rate(10)
+  tab.click("Throw")
+  wait(15s)
+  expect tab.count(css(".member")) == 31 and stars(tab) == "3 stars"
+
+  // This test's own sums are native code, and the page's are JavaScript.
+  expect tab.texts(css("dd.total")) == [format.meters(sent.par_length)]
 }

@@ -3,6 +3,7 @@
 import ./family { Family }
 import ./ground { Site }
 import ./jobs { Job }
+import ./layout { Piece, Plan, lamp, post, sign }
 import ./model
 import ./samples
 import ./throw { Throw }
@@ -132,6 +133,28 @@ fn expect_the_rules_to_hold(site: Site, throw: Throw) {
   expect Family(site, throw).rest_tick() < 20 * 60
 }
 
-test "all that holds on any allowed site, where they soon rest too" (seed: u32, throw: Throw) {
+test "all that holds in a thicket by the truck, and in a cage of lamps, in the strongest winds" {
+  thicket: List<Piece> = [lamp(400, 250), post(420, 650), sign(500, 650)]
+  cage = List.filled_by(8, i => lamp(500 + 120 * i, 650 - 30 * (i % 2)))
+  plan = Plan {
+    from: 400,
+    to: 1650,
+    pieces: each(thicket, cage),
+    wind: each(-100, 100),
+    slant: 75,
+    generations: 5,
+  }
+
+  site = samples.allowed(plan).site()
+  for angle in [10, 30, 55, 70, 85] {
+    for strength in [20, 70, 100] {
+      for spin in [-120, 0, 40] {
+        expect_the_rules_to_hold(site, Throw.nearest(angle, strength, spin))
+      }
+    }
+  }
+}
+
+test "and on any allowed site, where they soon rest too" (seed: u32, throw: Throw) {
   expect_the_rules_to_hold(samples.layout_from(seed).site(), throw)
 }
