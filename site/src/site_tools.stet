@@ -17,7 +17,7 @@ pub view SiteTools() {
     } else if not game.is_editing {
       <button class="small" on.click={editor.begin()}><Icon name={icons.pencil}/>"Edit"</button>
     }
-    <ShareChallengeButton/>
+    if not game.is_editing { <ShareChallengeButton/> }
   </div>
 }
 

@@ -1,5 +1,6 @@
 .grip { cursor: grab }
 .grip.held { cursor: grabbing }
+.face { scale: 1.25 }
 circle { fill: white; stroke: #22304a; stroke-width: 4 }
 .held circle { fill: #ffe45e }
 .refused circle { fill: #ff8a7a; stroke: #b3261e }
