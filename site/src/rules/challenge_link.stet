@@ -20,11 +20,7 @@ fn unseal(code: Str) -> List<u8>? {
   if checksum.to_int() == Int(crc.crc32(0, bytes)) { bytes } else { none }
 }
 
-proof fn unseals(bytes: [u8]) {
-  claim unseal(seal(bytes)) == some(bytes)
-
-  codec.base64_round_trip(bytes, codec.base64_url_safe)
-}
+proof fn unseals(bytes: [u8]) { claim unseal(seal(bytes)) == some(bytes) }
 
 pub fn write(challenge: Challenge) -> Text {
   seal(json.encode(Contents { layout: challenge.layout, par: challenge.par }))
