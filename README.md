@@ -10,6 +10,9 @@ aim the next one by, **Hint** gives you the foreman's angle and spin, and **Shar
 that lines up your throw for a friend. The **?** button has the rules and the keys. Your best throws
 are kept in the browser.
 
+On **Yours**, press **Edit** to lay out a site of your own, by dragging its knobs or by typing its
+numbers. Prove it with a throw, and **Share** sends it to a friend as a **Challenge**.
+
 It's HTML and SVG, written in Stet. Stet's pages are experimental, and this one has been tried only
 in Chromium.
 
@@ -69,9 +72,11 @@ par's percentage, rounded up. Without a par there are no goals, stars, Hint or S
 
 - Any change to the site clears its best and its last throw, and keeps the aim.
 - A drag is one change, which is made when it's let go. It changes nothing if it's canceled, or if
-  it's let go where it began or where it would break a limit.
+  it's let go where it began or where it would break a limit. Escape or a second finger cancels it.
 - Any other tab's site can be copied to Yours, after a confirmation. That always leaves Yours with
   no best, even if it had the same site.
+- A wide screen has the report over the truck, or over the other corner of the sky if it would hide
+  a tall prop there, or else under the controls.
 
 ### Challenges
 
@@ -133,37 +138,59 @@ The score:
   length. The dry stretches cover just the dry centimeters, and the list that pocks are placed from
   has just the others. Showing and drawing these is only tested.
 - The page tries to save every throw before it plays back any of it. That the better throw is then
-  the one that's kept, and on the right job, is only tested. This proof rests on Stet's experimental
-  model of a page.
+  the one that's kept, and on the right tab, is only tested.
+
+Sites and challenges:
+
+- A site is allowed if, and only if, it keeps the limits above, and no other can be played on. Which
+  parts of a prop are solid, whether two of them touch, and turning a site's numbers into the one
+  that's flown in are only tested.
+- A throw is a par just when it scores 20% or more, and the goals are 60%, 80% and all of its
+  percentage, rounded up. So on every challenge, wherever it came from, the par earns three stars,
+  and 0% earns none.
+- A challenge's code reads back as the same site, par and goals, so a throw scores the same at both
+  ends. Carrying the code in an address, and refusing a damaged one, are only tested.
+- A challenge is passed on with the same site, and with the player's best as par just when that
+  keeps more centimeters dry.
+- The best on Yours or a challenge is replaced just by a better throw on that same site, and a new
+  site keeps it only if it's the same site. Telling whether it is the same is only tested.
+- A throw is recorded for a job only if it was made on that job's site. The site on Yours is changed
+  only by its editor, or by a copy that was confirmed.
+
+The proofs about the page, as opposed to its rules, rest on Stet's experimental model of a page.
 
 ### Only tested
 
-Generated throws on all eight jobs are judged by a model that shares no code with the rules:
+Generated throws, on all eight jobs and on generated sites that keep the limits, are judged by a
+model that shares no code with the rules:
 
 - Each centimeter is scored dry just when a single drop that's bound for it is stopped by cloth.
 - A shut umbrella is stopped just when it touches something. Hubs and open shafts keep out of the
-  props, and no canopy is underground.
+  props, and no canopy is underground. The place where it touched is on a prop or the ground.
 - Every umbrella at rest, open or shut, is within the gap given above of something under it.
 
 Other tests check that:
 
 - An umbrella opens at its highest point, children fly along the ribs, and a family is at rest
-  within twenty seconds.
+  within twenty seconds, on generated sites too.
 - Three stars can be earned on every job.
 - Each side of a prop's solid parts has something drawn within 7 cm of it, and the rain waits for
   the last umbrella to land.
 - The page works: aiming by mouse, finger and keys, canceled drags, interrupted throws, the report's
   figures and chart, the drawn rain, pocks and dry stretches, saved throws in two tabs, links, and
   fitting ten sizes of window, with notices clear of the controls.
+- So do editing by mouse, finger and keys, copying, challenges and their links, and the counts at
+  the picture's edges. Damage to what's saved for Yours or a challenge leaves the jobs' bests alone.
 
 ### Checked as it runs
 
 A throw from a link or from the browser's storage is refused if it's beyond the sliders' limits. The
 page never saves such a throw, but if one is put there, every job starts afresh, and the old text is
-kept under "best-throws.unread". It isn't proved that working out a throw always ends, or that it
-never panics.
+kept under "best-throws.unread". In the same way, a saved site is checked against the limits as it's
+read. If it fails, Yours starts afresh or the challenge goes, and nothing else is touched.
 
-Nothing checks how the sounds sound.
+It isn't proved that working out a throw always ends, or that it never panics. Nothing checks how
+the sounds sound, or that shut umbrellas stand out.
 
 ## The code
 
@@ -171,10 +198,19 @@ Nothing checks how the sounds sound.
   throw. model.tests there is the tests' own geometry, and has to stay apart from the code that it
   judges.
 - proofs/ has the proofs that took a long search, which `stet prove` saves.
-- site/src/game.stet plays an outcome back, and progress.stet keeps the best throws.
+- A `Plan` is the numbers that a maker or a link asks for, a `Layout` is one that keeps the limits,
+  and a `Challenge` is a layout with a par. A link holds a challenge as JSON in base64, after a
+  checksum, so its type is in saved/ with those that the browser keeps.
+- site/src/game.stet plays an outcome back, and editor.stet changes Yours. progress.stet keeps the
+  jobs' best throws, yours.stet the player's site, and received.stet the latest challenge, each
+  under a key of its own.
 - site/src/scene/ draws the picture, and the other files in site/src/ are the controls around it.
 
-It uses Stet's look, icons, tabs, dialog, toasts, tooltips and shortcuts. It leaves three parts that
-might seem to fit. extra/data_table is for rows to sort and filter, and the report is one short sum.
-extra/tree_view is a list to open and select from, and the family's chart is a small picture.
-extra/zoomable takes a drag to mean panning, and here a drag aims.
+It uses Stet's look, icons, tabs, dialog, toasts, tooltips and shortcuts. It leaves these parts that
+might seem to fit:
+
+- extra/data_table is for rows to sort and filter. The report is one short sum, and the editor's
+  props are a form.
+- extra/tree_view is a list to open and select from, and the family's chart is a small picture.
+- extra/zoomable and extra/gestures take a drag to mean panning, and here a drag aims or moves a knob.
+- widgets/range_slider could set the path, but its ends are dragged where they lie in the picture.
