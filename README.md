@@ -23,8 +23,9 @@ in Chromium.
 
 ## Open questions for the owner
 
-- Do the path's ends go in 10 cm steps, as the props' places do? Today they do. Finer steps could be
-  allowed later without breaking a link, and the reverse isn't true.
+- What should a no-spin challenge's par be, if the maker's best throw has spin? That throw can't be
+  its par, since three stars might then be out of reach. Today it's their best throw without spin,
+  and until one keeps 20% dry, Share says so and copies nothing.
 
 ## The rules
 
@@ -52,6 +53,7 @@ The brief is SPEC.md. Where it's silent, this page has decided:
 - The chart marks a shut umbrella as a dive if it was flung level or downward, whatever it then hit,
   and otherwise as a strike. Either way, its star is drawn where it touched.
 - An open umbrella that rests with its hub beyond a side of the picture is counted at that side.
+- The rain's label is in cm per meter of fall, as the editor is. With no slant it's "Upright rain".
 
 ### Your own site
 
@@ -89,6 +91,22 @@ par's percentage, rounded up. Without a par there are no goals, stars, Hint or S
 - A link that's damaged, breaks a limit or has a par under 20% is refused, and changes nothing.
 - Yours, the challenge and their bests survive a reload. No link alters Yours, and nothing that's
   done on either, nor damage to what's saved for them, alters the eight jobs' bests.
+
+### Challenges with no spin
+
+- Yours has a checkbox, No spin, except while it's being edited. It starts unticked, survives a
+  reload, an edit and a copy to Yours, and affects only what's shared.
+- While it's ticked, either Share on Yours sends a no-spin challenge. Its par is the maker's best
+  throw without spin, whenever that was made, and the notice says so if that isn't their best of
+  all. If none has kept 20% dry, Share asks for one, and copies nothing.
+- On a no-spin challenge, no throw has any spin, however it's aimed. "No spin" is listed with the
+  weather, Spin is disabled, and its keys do nothing. It stays a no-spin challenge after a reload,
+  and when it's passed on. Copy to Yours takes the site alone.
+- Only throws without spin count there. A best with spin, from an ordinary link to the same site, is
+  set aside until an ordinary link brings that site back. If the no-spin link is opened in another
+  of the browser's tabs, a throw with spin that's on the screen goes.
+- A no-spin link whose par has spin is refused.
+- Links that were sent before there were no-spin challenges, and all that was saved, work as before.
 
 ### Proved
 
