@@ -7,14 +7,15 @@ with test_tabs
 test "the page opens on the first job" {
   tab = open_tab("/")
   expect tab.texts(css(".briefing h2")) == ["The Garden Path"]
-  expect tab.texts(css(".facts li")) == ["6.50 m of path", "7 umbrellas", "No wind", "Rain 11° ↘"]
+  expect tab.texts(css(".facts li"))
+    == ["6.50 m of path", "7 umbrellas", "No wind", "Rain 20 cm/m ↘"]
 }
 
 test "choosing a job draws its path and its props, and gives its weather" {
   tab = open_tab("/")
   choose_job(tab, 4)
   expect tab.texts(css(".facts li"))
-    == ["9.50 m of path", "15 umbrellas", "Wind 0.75 m/s ←", "Rain 27° ↙"]
+    == ["9.50 m of path", "15 umbrellas", "Wind 0.75 m/s ←", "Rain 50 cm/m ↙"]
   expect tab.attribute(css(".concrete"), "x") == "450"
   expect tab.attribute(css(".concrete"), "width") == "950"
   expect tab.count(css(".post")) == 3

@@ -40,7 +40,7 @@ pub fn lay_out_lamp_and_barrow(tab: BrowserTab) {
 }
 
 pub const lamp_and_barrow: List<Text> = [
-  "8.00 m of path", "15 umbrellas", "Wind 0.50 m/s ←", "Rain 22° ↘", "from 600",
+  "8.00 m of path", "15 umbrellas", "Wind 0.50 m/s ←", "Rain 40 cm/m ↘", "from 600",
   "barrow translate(800 0)", "lamp translate(1200 -500)",
 ]
 

@@ -48,7 +48,7 @@ test "a mouse or a finger moves and resizes props, and sets the path and the wea
   tab.reload()
   helpers.choose_yours(tab)
   expect site(tab) == [
-    "12.00 m of path", "15 umbrellas", "Wind 1.00 m/s →", "Rain 37° ↙", "from 450",
+    "12.00 m of path", "15 umbrellas", "Wind 1.00 m/s →", "Rain 75 cm/m ↙", "from 450",
     "barrow translate(1500 0)", "lamp translate(1000 -300)",
   ]
 }
