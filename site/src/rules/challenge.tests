@@ -44,3 +44,14 @@ test "a tie doesn't beat it" {
   expect score(bare, 45, 64, 0) == score(bare, 45, 65, 0)
   expect par_passed_on(bare, par, equal) == par
 }
+
+test "a no-spin challenge has no par with spin, and is passed on as one" {
+  (site, par) = (allowed(lamp_and_barrow), Throw.nearest(45, 65, 0))
+  (spun, better) = (Throw.nearest(50, 80, 25), Throw.nearest(30, 85, 0))
+  expect Challenge.of(site, spun) is not none and Challenge.of(site, spun, is_no_spin: true) is none
+
+  sent = Challenge.of(site, par, is_no_spin: true) else panic("it scores 44%")
+  expect sent.passed_on(spun) == sent
+  expect sent.passed_on(better) == Challenge.of(site, better, is_no_spin: true)
+  expect par_passed_on(lamp_and_barrow, par, spun) == spun
+}

@@ -25,9 +25,11 @@ test "the sample is what's written for the ticket's site" {
 
 test "a code reads back" (seed: u32) {
   for strength in [60, 80] {
-    challenge =
-      Challenge.of(samples.layout_from(seed), Throw.nearest(40, strength, 0)) else continue
-    expect parse(write(challenge)) == challenge
+    for is_no_spin in [false, true] {
+      par = Throw.nearest(40, strength, 0)
+      challenge = Challenge.of(samples.layout_from(seed), par, is_no_spin: is_no_spin) else continue
+      expect parse(write(challenge)) == challenge
+    }
   }
 }
 
@@ -64,4 +66,10 @@ test "a code with a true checksum is still refused if it breaks a limit, or its 
 
 test "a code can't name its own goals" {
   expect parse(forged(`"par"`, `"goals":[98,99,100],"par"`))?.goals == some((48, 64, 79))
+}
+
+test "a no-spin code is refused if its par has spin" {
+  expect parse(forged(`"spin":0}`, `"spin":0},"is_no_spin":true`))?.is_no_spin == true
+  expect parse(forged(`"spin":0}`, `"spin":25}`))?.is_no_spin == false
+  expect parse(forged(`"spin":0}`, `"spin":25},"is_no_spin":true`)) is none
 }
