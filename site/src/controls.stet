@@ -29,6 +29,7 @@ pub view Controls() {
       low={-120}
       high={120}
       setting={aim.spin}
+      disabled={game.is_no_spin}
       on.slide={game.set_aim(Throw.nearest(aim.angle, aim.strength, value))}
     />
     <button
@@ -54,7 +55,7 @@ fn ignore_second_click(event: PointerEvent) {
   if event.click_count > 1 { event.prevent_default() }
 }
 
-view Slider(label: Str, reading: Str, low: Int, high: Int, setting: Int, on.slide: Int) {
+view Slider(label: Str, reading: Str, low: Int, high: Int, setting: Int, disabled: Bool = false, on.slide: Int) {
   <label>
     <span class="caption">{label} <span class="reading">{reading}</span></span>
     <input
@@ -64,6 +65,7 @@ view Slider(label: Str, reading: Str, low: Int, high: Int, setting: Int, on.slid
       min={low}
       max={high}
       value={setting}
+      disabled={disabled}
       on.input={on.slide(value)}
     />
   </label>

@@ -1,5 +1,6 @@
 // The state of play. A throw is worked out in full as it's made, and then played back.
 import ./progress { Standing }
+import ./received
 import ./rules/launch { ticks_per_second }
 import ./rules/outcome { Outcome }
 import ./rules/throw { Throw }
@@ -12,7 +13,7 @@ const downpour = 2200ms
 pub const first_aim = Throw { angle: 45, strength: 65, spin: 0 }
 
 pub var selected = Tab.job(progress.first_job_without_stars())
-pub var aim = starting_aim(@selected)
+var wanted_aim = starting_aim(@selected)
 pub var has_aimed = false
 pub var phase = Phase.aiming
 
@@ -25,6 +26,11 @@ var earlier_standing: Standing? = none
 
 pub live layout = progress.layout_of(@selected)
 pub live site = @layout.site()
+pub live is_no_spin = @selected == :challenge and received.is_no_spin
+
+// Whatever has set the aim, and whenever it did, a no-spin challenge takes the spin off here.
+pub live aim = if @is_no_spin { Throw { ..@wanted_aim, spin: 0 } } else { @wanted_aim }
+
 pub live whole_tick = @tick.floor().to_int_clamped(0, Int.max_value())
 pub live is_playing = @phase is :flying | :raining
 pub live is_editing = @phase == :editing
@@ -47,7 +53,7 @@ pub fn start_on(chosen: Tab, throw: Throw) {
   forget_throw()
   @phase = :aiming
   @selected = chosen
-  @aim = throw
+  @wanted_aim = throw
 }
 
 fn forget_throw() {
@@ -61,6 +67,13 @@ task forget_throw_on_old_site {
   restart on @site
 
   if @outcome is some(thrown) and thrown.site != @site { forget_throw() }
+}
+
+// Another of the browser's tabs may have opened a no-spin link to the same site.
+task forget_throw_with_spin {
+  run while @is_no_spin
+
+  if @outcome is some(thrown) and thrown.throw.spin != 0 { forget_throw() }
 }
 
 task leave_lost_challenge {
@@ -81,7 +94,7 @@ pub fn stop_editing() { @phase = :aiming }
 // A throw that's in the air isn't affected, so the next can be lined up while it lands.
 pub fn set_aim(throw: Throw) {
   if @is_editing { return }
-  @aim = throw
+  @wanted_aim = throw
   @has_aimed = true
   if @phase == :scored { @phase = :aiming }
 }
@@ -95,7 +108,7 @@ pub fn checkpoint() -> Checkpoint {
 
 // The checkpoint has to be from this site. A throw that has been made since isn't affected.
 pub fn go_back_to(earlier: Checkpoint) {
-  @aim = earlier.aim
+  @wanted_aim = earlier.aim
   @has_aimed = earlier.has_aimed
   if earlier.is_scored and @phase == :aiming { @phase = :scored }
 }

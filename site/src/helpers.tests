@@ -5,6 +5,8 @@ pub fn choose_job(tab: BrowserTab, number: Int) { tab.click(css("[role=tab]:nth-
 
 pub fn choose_yours(tab: BrowserTab) { choose_job(tab, 9) }
 
+pub fn choose_challenge(tab: BrowserTab) { choose_job(tab, 10) }
+
 pub fn copy_to_yours(tab: BrowserTab) {
   tab.click("Copy to Yours")
   tab.click("Copy")
@@ -76,6 +78,15 @@ pub fn throw_and_skip(tab: BrowserTab, angle: Int, strength: Int, spin: Int) {
 }
 
 pub fn readings(tab: BrowserTab) -> List<Text> { tab.texts(css(".reading")) }
+
+pub fn stars(tab: BrowserTab) -> Text? { tab.attribute(css(".report .stars"), "aria-label") }
+
+// Presses Share, and gives the link from its "/?" on.
+pub fn share(tab: BrowserTab, within: Str = ".report") -> Text {
+  tab.click(css("{within} button", text: "Share"))
+  (_, query) = (tab.copied() else "").cut('?')
+  "/?{query else panic("no link was copied")}"
+}
 
 // The value of a whole-number attribute, for each of the elements that a selector matches.
 pub fn numbers(tab: BrowserTab, selector: Str, name: Str) -> List<Int> {

@@ -55,6 +55,7 @@ pub view Briefing() {
       <li>{most_umbrellas(game.site.generations).with_noun("umbrella", "umbrellas")}</li>
       <li>{format.wind(game.site.wind)}</li>
       <li>{format.rain(game.site.slant)}</li>
+      if game.is_no_spin { <li>"No spin"</li> }
     </ul>
   </div>
 }

@@ -29,6 +29,8 @@ pub fn press(event: KeyEvent) {
   match move {
     :throw => if not event.repeat { game.throw_or_skip() }
     :nudge(angle, strength, spin) => {
+      // Even an aim that's set to what it was would put the report away.
+      if spin != 0 and game.is_no_spin { return }
       game.set_aim(Throw.nearest(aim.angle + angle, aim.strength + strength, aim.spin + spin))
     }
   }

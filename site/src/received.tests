@@ -1,6 +1,9 @@
-import test_tabs { BrowserTab, css, open_tab, wait }
+import test_tabs { css, open_tab, wait }
 import ./format
-import ./helpers { at_par, choose_yours, goals, lamp_and_barrow, no_par, site, throw_and_skip }
+import ./helpers {
+  at_par, choose_challenge, choose_yours, goals, lamp_and_barrow, no_par, share, site, stars,
+  throw_and_skip,
+}
 import ./rules/challenge_link { forged, forged_with_posts, short_posts }
 import ./rules/jobs { Job }
 import ./rules/layout { Plan, post }
@@ -8,20 +11,9 @@ import ./rules/samples
 
 with test_tabs
 
-// Presses Share, and gives the link from its "/?" on.
-fn share(tab: BrowserTab, within: Str = ".report") -> Text {
-  tab.click(css("{within} button", text: "Share"))
-  (_, query) = (tab.copied() else "").cut('?')
-  "/?{query else panic("no link was copied")}"
-}
-
 fn with_par(angle: Int, strength: Int) -> Text {
   "/?challenge={forged(`"angle":50,"strength":80`, "\"angle\":{angle},\"strength\":{strength}")}"
 }
-
-fn choose_challenge(tab: BrowserTab) { helpers.choose_job(tab, 10) }
-
-fn stars(tab: BrowserTab) -> Text? { tab.attribute(css(".report .stars"), "aria-label") }
 
 const beaten: List<Text> = ["★ 48%", "★★ 64%", "★★★ 79%", "Best 85%"]
 
