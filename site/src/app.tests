@@ -92,6 +92,22 @@ test "in any window, a challenge and the editor fit, and the notices cover none 
   expect reason.height > 0.0 and 0.0 <= reason.y and reason.y + reason.height <= F64(height)
 }
 
+test "in any window, No spin is beside Share, and clear of the notices" {
+  (width, height) = windows[each(0..windows.size)]
+  tab = open_window(width, height, "/")
+  helpers.choose_yours(tab)
+  throw_and_skip(tab, 53, 77, 25)
+  tab.click("No spin")
+  share = css(".briefing button", text: "Share")
+  tab.click(share)
+  wait(1s)
+  (button, box) = (tab.bounding_box(share), tab.bounding_box(css(".site-tools label")))
+  expect 0.0 < box.x - (button.x + button.width) < 20.0
+  expect (box.y + box.height / 2.0 - button.y - button.height / 2.0).abs() < 1.0
+  expect not tab.bounding_box(css(".toast")).overlaps(box)
+  expect not tab.overflows_horizontally(css("html"))
+}
+
 test "nothing that a person does at random from the editor breaks the page" {
   set_time_limit(120s)
   tab = open_tab("/?challenge={forged_with_posts(short_posts(1))}")

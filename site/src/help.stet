@@ -34,6 +34,9 @@ pub view Help() {
         <li>
           "On Yours, press Edit and lay out a site of your own, by its knobs or its numbers. Your best throw there is its par, once it keeps 20% dry, and Share then challenges a friend to match it."
         </li>
+        <li>
+          "Tick No spin before you Share, and your friend has only angle and strength to set. Their par is your best throw without spin."
+        </li>
       </ul>
       <shortcuts.Sheet class="keys" commands={keys.commands}/>
       <button class="primary" on.click={@is_open = false}>"Back to work"</button>

@@ -76,7 +76,7 @@ test "spin works on the other tabs, and on Challenge once an ordinary link repla
   helpers.copy_to_yours(friend)
   expect_spin(friend)
   throw_and_skip(friend, 50, 80, 0)
-  expect share(friend) == ordinary_link
+  expect not friend.is_checked("No spin") and share(friend) == ordinary_link
   throw_and_skip(friend, 45, 65, 25)
   expect score(friend) == ["47% dry", "3.78 m"]
 
@@ -122,4 +122,96 @@ test "a no-spin link in another of the browser's tabs takes the spin off this on
   first.press("t")
   first.press("t")
   expect score(first) == ["44% dry", "3.53 m"]
+}
+
+fn open_maker() -> BrowserTab {
+  maker = open_tab("/")
+  helpers.lay_out_lamp_and_barrow(maker)
+  maker
+}
+
+fn notice(tab: BrowserTab, words: Str) -> Bool { tab.has_text(css(".toasts"), words) }
+
+test "No spin changes what either Share sends, and nothing else on Yours" {
+  maker = open_maker()
+  throw_and_skip(maker, 50, 80, 0)
+  expect not maker.is_checked("No spin")
+  maker.click("No spin")
+  expect goals(maker) == at_par and score(maker) == ["79% dry", "6.34 m"]
+  expect maker.count(css(".member")) == 15
+  expect_spin(maker)
+  maker.press("e")
+  expect readings(maker) == ["50°", "80%", "5°/s right"]
+  throw_and_skip(maker, 45, 65, 25)
+  expect score(maker) == ["47% dry", "3.78 m"] and share(maker) == no_spin_link(50, 80)
+  expect not notice(maker, "without spin")
+
+  maker.reload()
+  choose_yours(maker)
+  expect maker.is_checked("No spin") and goals(maker) == at_par
+  expect share(maker, within: ".briefing") == no_spin_link(50, 80)
+  maker.click("No spin")
+  expect goals(maker) == at_par and share(maker, within: ".briefing") == ordinary_link
+}
+
+test "No spin stays ticked through an edit and a copy, and doesn't touch what's shared elsewhere" {
+  maker = open_tab(ordinary_link)
+  choose_yours(maker)
+  maker.click("No spin")
+  helpers.lay_out_lamp_and_barrow(maker)
+  expect maker.is_checked("No spin")
+  choose_challenge(maker)
+  expect_spin(maker)
+  expect share(maker, within: ".briefing") == ordinary_link
+  helpers.copy_to_yours(maker)
+  expect maker.is_checked("No spin")
+}
+
+test "if the maker's best has spin, the par that's sent is their best without, once there's one" {
+  maker = open_maker()
+  maker.click("No spin")
+  throw_and_skip(maker, 50, 80, 25)
+  if each(false, true) { throw_and_skip(maker, 85, 20, 0) }
+  maker.click(css(".report button", text: "Share"))
+  expect notice(maker, "first keep 20% dry with a throw that has none") and maker.copied() is none
+
+  throw_and_skip(maker, 45, 65, 0)
+  maker.reload()
+  choose_yours(maker)
+  link = share(maker, within: ".briefing")
+  expect notice(maker, "The par is your best throw without spin.")
+  expect link == no_spin_link(45, 65) and goals(maker).last() == "Best 70%"
+
+  friend = open_tab(link, browser: "friend")
+  throw_unspun(friend, 45, 65)
+  expect stars(friend) == "3 stars"
+}
+
+test "what was saved before there was No spin still opens, and its best can be sent with No spin" {
+  layout = `"layout":{"plan":{"from":600,"to":1400,"pieces":[{"kind":"barrow","x":800,"height":0},{"kind":"lamp","x":1200,"height":500}],"wind":-50,"slant":40,"generations":4}}`
+  tab = open_tab("/")
+  tab.store(:local, "your-site", `{` + layout + `,"best":{"angle":45,"strength":65,"spin":0}}`)
+  tab.store(
+    :local,
+    "challenge",
+    `{"card":{`
+      + layout
+      + `,"best":{"angle":50,"strength":80,"spin":25}},"par":{"angle":50,"strength":80,"spin":0}}`,
+  )
+  tab.reload()
+  choose_challenge(tab)
+  expect_spin(tab)
+  expect goals(tab) == at_par[..3] + ["Best 70%"] and readings(tab)[2] == "25°/s right"
+
+  choose_yours(tab)
+  expect not tab.is_checked("No spin") and goals(tab).last() == "Best 44%"
+  throw_and_skip(tab, 50, 80, 25)
+  tab.click("No spin")
+  expect share(tab) == no_spin_link(45, 65)
+}
+
+test "the help explains No spin" {
+  tab = open_tab("/")
+  tab.click("How to play")
+  expect tab.has_text(css(".help"), "Tick No spin before you Share")
 }

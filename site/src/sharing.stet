@@ -6,20 +6,21 @@ import ./game
 import ./received
 import ./rules/challenge { Challenge }
 import ./rules/challenge_link
+import ./rules/goals { least_par }
 import ./rules/jobs { Job }
 import ./rules/link
 import ./rules/throw { Throw }
 import ./yours
 
 // The link's parameter is named for what it holds, which is "throw" or "challenge".
-action copy_link(holds: Text, code: Text) {
+action copy_link(holds: Text, code: Text, remark: Text = "") {
   skip if running
 
   address = "{window.location.origin}{window.location.pathname}?{holds}={code}"
   if await Clipboard.write(address) {
-    toasts.show("A link to this {holds} is copied.", kind: :success)
+    toasts.show("{remark}A link to this {holds} is copied.", kind: :success)
   } else {
-    toasts.show("Copy this link: {address}", duration: 30s)
+    toasts.show("{remark}Copy this link: {address}", duration: 30s)
   }
 }
 
@@ -77,16 +78,28 @@ pub view ShareButton(job: Job, throw: Throw) {
 
 live challenge_to_send: Challenge? = match game.selected {
   :job(_) => none
-  :yours => yours.challenge
+  :yours => yours.challenge_to_share
   :challenge => received.challenge?.passed_on(received.best)
+}
+
+// Share shows once there's a par, so there's nothing to send only if No spin has ruled that out.
+fn share_challenge() {
+  challenge = @challenge_to_send else {
+    toasts.show(
+      "To share this with No spin, first keep {least_par}% dry with a throw that has none.",
+      kind: :warning,
+    )
+    return
+  }
+
+  has_other_par = game.selected == :yours and yours.card.best != challenge.par
+  remark = if has_other_par { "The par is your best throw without spin. " } else { "" }
+  copy_link("challenge", challenge_link.write(challenge), remark: remark)
 }
 
 // It doesn't appear during the throw that sets the first par, which would give that away.
 pub view ShareChallengeButton() {
-  if @challenge_to_send is some(challenge)
-      and game.shown_standing(game.selected).goals is not none {
-    <button class="small" on.click={copy_link("challenge", challenge_link.write(challenge))}>
-      "Share"
-    </button>
+  if game.selected is :yours | :challenge and game.shown_standing(game.selected).goals is not none {
+    <button class="small" on.click={share_challenge()}>"Share"</button>
   }
 }

@@ -18,6 +18,16 @@ pub view SiteTools() {
       <button class="small" on.click={editor.begin()}><Icon name={icons.pencil}/>"Edit"</button>
     }
     if not game.is_editing { <ShareChallengeButton/> }
+    if game.selected == :yours and not game.is_editing {
+      <label>
+        <input
+          type="checkbox"
+          checked={yours.shares_no_spin}
+          on.change={yours.set_shares_no_spin(checked)}
+        />
+        "No spin"
+      </label>
+    }
   </div>
 }
 

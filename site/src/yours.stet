@@ -14,6 +14,19 @@ pub live best_percent = @card.best_percent()
 // The best throw is the par, if it's good enough.
 pub live challenge = if @card.best is some(best) { Challenge.of(@card.layout, best) } else { none }
 
+// The checkbox isn't part of the site, so it outlasts every change to that.
+live no_spin = storage.slot("share-no-spin", false)
+
+pub live shares_no_spin = @no_spin.value
+
+pub live challenge_to_share = if @card.best_for(@shares_no_spin) is some(best) {
+  Challenge.of(@card.layout, best, is_no_spin: @shares_no_spin)
+} else {
+  none
+}
+
+pub fn set_shares_no_spin(is_ticked: Bool) { @no_spin.set(is_ticked) }
+
 pub fn record(outcome: Outcome) { @saved.change(it => it.record(outcome)) }
 
 pub fn start_over(layout: Layout) { @saved.set(Scorecard { layout }) }
