@@ -55,7 +55,15 @@ fn ignore_second_click(event: PointerEvent) {
   if event.click_count > 1 { event.prevent_default() }
 }
 
-view Slider(label: Str, reading: Str, low: Int, high: Int, setting: Int, disabled: Bool = false, on.slide: Int) {
+view Slider(
+  label: Str,
+  reading: Str,
+  low: Int,
+  high: Int,
+  setting: Int,
+  disabled: Bool = false,
+  on.slide: Int,
+) {
   <label>
     <span class="caption">{label} <span class="reading">{reading}</span></span>
     <input

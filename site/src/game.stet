@@ -29,12 +29,17 @@ pub live site = @layout.site()
 pub live is_no_spin = @selected == :challenge and received.is_no_spin
 
 // Whatever has set the aim, and whenever it did, a no-spin challenge takes the spin off here.
-pub live aim = if @is_no_spin { Throw { ..@wanted_aim, spin: 0 } } else { @wanted_aim }
+pub live aim = @wanted_aim.as_allowed(@is_no_spin)
 
 pub live whole_tick = @tick.floor().to_int_clamped(0, Int.max_value())
 pub live is_playing = @phase is :flying | :raining
 pub live is_editing = @phase == :editing
 pub live is_wet = @phase is :raining | :scored
+
+// A proof can't read the page's state, so this is checked after each event of every test.
+tested claim if @selected == :challenge and received.challenge?.is_no_spin == true {
+  @aim.spin == 0 and (@outcome?.throw.spin else 0) == 0
+}
 
 fn starting_aim(chosen: Tab) -> Throw { progress.standing(chosen).best else first_aim }
 

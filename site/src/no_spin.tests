@@ -1,5 +1,5 @@
 // Challenges with no spin, on the site with the lamp and the barrow.
-import test_tabs { BrowserTab, css, open_tab, wait }
+import test_tabs { BrowserTab, css, open_blank_tab, open_tab, role, wait }
 import ./helpers {
   at_par, choose_challenge, choose_yours, goals, readings, share, stars, throw_and_skip,
 }
@@ -214,4 +214,32 @@ test "the help explains No spin" {
   tab = open_tab("/")
   tab.click("How to play")
   expect tab.has_text(css(".help"), "Tick No spin before you Share")
+}
+
+test "a drag gives no spin, nor does canceling one that began while there was some" {
+  first = open_blank_tab()
+  first.add_touch_screen()
+  first.visit(ordinary_link)
+  helpers.aim(first, 45, 65, 25)
+  picture = role(:img, "The building site")
+  first.finger_down(picture, 500.0, -600.0)
+  _ = open_tab(no_spin_link(50, 80))
+  wait(100ms)
+  first.finger_move(picture, 861.0, -416.0)
+  expect readings(first) == ["30°", "80%", "none"]
+  first.cancel_touch()
+  first.press("t")
+  first.press("t")
+  expect score(first) == ["44% dry", "3.53 m"]
+}
+
+// game.stet's tested claim is what judges each step.
+test "nothing that a person does at random puts spin on a no-spin challenge" {
+  set_time_limit(120s)
+  tab = open_tab(no_spin_link(50, 80))
+  tab.set_frame_rate(5)
+  for _ in 0..5 {
+    tab.run_random_steps(8)
+    tab.visit(no_spin_link(50, 80))
+  }
 }

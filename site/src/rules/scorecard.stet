@@ -23,6 +23,10 @@ pub fn Scorecard.record(edit self, outcome: Outcome) {
   spec counts = outcome.site == (old @layout).site() and outcome.beats(old @best)
   claim @layout == old @layout
   claim @best == if counts { some(outcome.throw) } else { old @best }
+  spec counts_unspun = outcome.site == (old @layout).site()
+    and outcome.throw.spin == 0
+    and (counts or outcome.beats(old @best_for(true)))
+  claim @best_for(true) == if counts_unspun { some(outcome.throw) } else { old @best_for(true) }
 
   if outcome.site != @layout.site() { return }
   var unspun = @best_for(true)

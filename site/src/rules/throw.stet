@@ -24,6 +24,14 @@ pub fn Throw.launch(self) -> Launch {
   Launch { from: hand, velocity: Vector { y: speed }.turned(tilt), tilt, spin: F64(@spin) }
 }
 
+// What this aim comes to on an ordinary site, or on a no-spin challenge.
+pub fn Throw.as_allowed(self, is_no_spin: Bool) -> Throw {
+  claim result.angle == @angle and result.strength == @strength
+  claim result.spin == if is_no_spin { 0 } else { @spin }
+
+  if is_no_spin { Throw { ..self, spin: 0 } } else { self }
+}
+
 // The allowed throw that's nearest to these numbers.
 pub fn Throw.nearest(angle: Int, strength: Int, spin: Int) -> Throw {
   Throw {
