@@ -11,7 +11,8 @@ that lines up your throw for a friend. The **?** button has the rules and the ke
 are kept in the browser.
 
 On **Yours**, press **Edit** to lay out a site of your own, by dragging its knobs or by typing its
-numbers. Prove it with a throw, and **Share** sends it to a friend as a **Challenge**.
+numbers. Prove it with a throw, and **Share** sends it to a friend as a **Challenge**. Tick **No
+spin** first, and your friend has only angle and strength to set.
 
 It's HTML and SVG, written in Stet. Stet's pages are experimental, and this one has been tried only
 in Chromium.
@@ -163,13 +164,17 @@ Sites and challenges:
 - A site is allowed if, and only if, it keeps the limits above, and no other can be played on. Which
   parts of a prop are solid, whether two of them touch, and turning a site's numbers into the one
   that's flown in are only tested.
-- A throw is a par just when it scores 20% or more, and the goals are 60%, 80% and all of its
-  percentage, rounded up. So on every challenge, wherever it came from, the par earns three stars,
-  and 0% earns none.
-- A challenge's code reads back as the same site, par and goals, so a throw scores the same at both
-  ends. Carrying the code in an address, and refusing a damaged one, are only tested.
-- A challenge is passed on with the same site, and with the player's best as par just when that
-  keeps more centimeters dry.
+- A throw is a par just when it scores 20% or more and, on a no-spin challenge, has no spin. The
+  goals are 60%, 80% and all of its percentage, rounded up. So on every challenge, wherever it came
+  from, the par is a throw that's allowed there and earns three stars, and 0% earns none.
+- A challenge's code reads back as the same site, par, goals and No spin, so a throw scores the same
+  at both ends. Carrying the code in an address, and refusing a damaged one, are only tested.
+- A challenge is passed on with the same site and No spin, and with the player's best as par just
+  when the challenge allows that throw and it keeps more centimeters dry.
+- Any aim, taken as a no-spin challenge takes it, has no spin and the same angle and strength. That
+  the page takes every aim that way there, and nowhere else, is only tested.
+- The best that counts under No spin has none. A throw with spin never changes it, a better one
+  without does, and it goes when the site changes.
 - The best on Yours or a challenge is replaced just by a better throw on that same site, and a new
   site keeps it only if it's the same site. Telling whether it is the same is only tested.
 - A throw is recorded for a job only if it was made on that job's site. The site on Yours is changed
@@ -199,6 +204,10 @@ Other tests check that:
   fitting ten sizes of window, with notices clear of the controls.
 - So do editing by mouse, finger and keys, copying, challenges and their links, and the counts at
   the picture's edges. Damage to what's saved for Yours or a challenge leaves the jobs' bests alone.
+- On a no-spin challenge, neither the aim nor the last throw has spin. That's checked after every
+  event of every page test, which aim by slider, keys, drag and Hint, and at random.
+- The No spin checkbox chooses what's shared. A link, a site and a challenge from before it open as
+  they did.
 
 ### Checked as it runs
 
@@ -217,11 +226,11 @@ the sounds sound, or that shut umbrellas stand out.
   judges.
 - proofs/ has the proofs that took a long search, which `stet prove` saves.
 - A `Plan` is the numbers that a maker or a link asks for, a `Layout` is one that keeps the limits,
-  and a `Challenge` is a layout with a par. A link holds a challenge as JSON in base64, after a
-  checksum, so its type is in saved/ with those that the browser keeps.
+  and a `Challenge` is a layout with a par, with or without No spin. A link holds a challenge as
+  JSON in base64, after a checksum, so its type is in saved/ with those that the browser keeps.
 - site/src/game.stet plays an outcome back, and editor.stet changes Yours. progress.stet keeps the
-  jobs' best throws, yours.stet the player's site, and received.stet the latest challenge, each
-  under a key of its own.
+  jobs' best throws, yours.stet the player's site and its No spin, and received.stet the latest
+  challenge, each under a key of its own.
 - site/src/scene/ draws the picture, and the other files in site/src/ are the controls around it.
 
 It uses Stet's look, icons, tabs, dialog, toasts, tooltips and shortcuts. It leaves these parts that
