@@ -111,9 +111,17 @@ par's percentage, rounded up. Without a par there are no goals, stars, Hint or S
 
 ### Proved
 
-These hold for every throw and every site, whenever the code returns an answer. The prover can't
-follow sines or exponentials, so none of them says that a flight's curve or an umbrella's shape is
-right. A *step* is the straight line from one tick to the next, and there are 60 ticks in a second.
+These rules are proved for every throw and every site, whenever the code returns an answer. They
+share two gaps:
+
+- The prover can't follow sines or exponentials, so none says that a flight's curve or an umbrella's
+  shape is right.
+- Except under "The page" below, it's the rule that's proved, and not the page's use of it. That the
+  page gives each rule the right site, throw and No spin, and then shows, saves or shares its
+  answer, is only tested.
+
+A flight is worked out in *ticks*, 60 to a second, and a *step* is the straight line from one tick
+to the next. An umbrella's *hub* is where its ribs meet. Its *shaft* runs from there to its handle.
 
 The family:
 
@@ -124,7 +132,7 @@ The family:
   that tilt into a direction of flight is only tested.
 - An umbrella opens at most once: one that's open stays open, and one that's struck stays shut.
 - It opens if, and only if, it's launched upward and touches nothing on the way to the top of its
-  flight: not in a step of its tip, hub or handle, nor with the line between them at any tick.
+  flight. That covers each step of its tip, hub and handle, and its whole length at each tick.
   Working out where those points and that top are is only tested.
 
 What umbrellas touch:
@@ -134,10 +142,9 @@ What umbrellas touch:
   the handle is only tested.
 - An open umbrella turns by at most 15° in a tick. That its shaft then swings no more than a
   centimeter into a prop between two ticks is only tested.
-- A step or a shaft counts as touching a prop if it goes a hundredth of a millimeter into it, and
-  doesn't if it misses by more than a rounding error. That's proved within 100 m of the truck, and
-  the first half only for a line that's at least a tenth of a millimeter long. That a prop is solid
-  where it's drawn is only tested.
+- Within 100 m of the truck, no touch is missed or made up. A step or a shaft that's at least 0.1 mm
+  long touches a prop if it goes 0.01 mm into it. One that misses by more than a rounding error
+  doesn't. That a prop is solid where it's drawn is only tested.
 - An open umbrella stops only when one more tick's fall would leave its shaft touching something, or
   its cloth touching the ground. The length of that fall, and the check of the cloth, are only
   tested.
@@ -154,16 +161,14 @@ The score:
 - The percentage is rounded down, and a star is earned just when it meets that star's goal. A throw
   beats another only by keeping more dry.
 - The report's sum is right: all the shelter, less what's off the path, less overlaps, is the dry
-  length. The dry stretches cover just the dry centimeters, and the list that pocks are placed from
-  has just the others. Showing and drawing these is only tested.
-- The page tries to save every throw before it plays back any of it. That the better throw is then
-  the one that's kept, and on the right tab, is only tested.
+  length. The dry stretches cover just the dry centimeters, and the wet ones are all the rest of
+  the path. Placing the pocks on them is only tested.
 
 Sites and challenges:
 
-- A site is allowed if, and only if, it keeps the limits above, and no other can be played on. Which
-  parts of a prop are solid, whether two of them touch, and turning a site's numbers into the one
-  that's flown in are only tested.
+- A site is allowed if, and only if, it keeps the limits above. Three things are only tested: which
+  parts of a prop are solid, whether two props touch, and that the path, props and weather of a
+  flight match the site's numbers.
 - A throw is a par just when it scores 20% or more and, on a no-spin challenge, has no spin. The
   goals are 60%, 80% and all of its percentage, rounded up. So on every challenge, wherever it came
   from, the par is a throw that's allowed there and earns three stars, and 0% earns none.
@@ -171,16 +176,19 @@ Sites and challenges:
   at both ends. Carrying the code in an address, and refusing a damaged one, are only tested.
 - A challenge is passed on with the same site and No spin, and with the player's best as par just
   when the challenge allows that throw and it keeps more centimeters dry.
-- Any aim, taken as a no-spin challenge takes it, has no spin and the same angle and strength. That
-  the page takes every aim that way there, and nowhere else, is only tested.
-- The best that counts under No spin has none. A throw with spin never changes it, a better one
-  without does, and it goes when the site changes.
-- The best on Yours or a challenge is replaced just by a better throw on that same site, and a new
-  site keeps it only if it's the same site. Telling whether it is the same is only tested.
-- A throw is recorded for a job only if it was made on that job's site. The site on Yours is changed
-  only by its editor, or by a copy that was confirmed.
+- No spin takes all the spin off an aim, and leaves its angle and strength.
+- On Yours or a challenge, a throw replaces the best just when it's a better one on the same site. A
+  new site keeps the best only if it's the same site. Telling whether it is the same is only tested.
+- The best that counts under No spin is a throw without spin. A throw with spin never changes it, a
+  better one without does, and it goes when the site changes.
 
-The proofs about the page, as opposed to its rules, rest on Stet's experimental model of a page.
+The page, by proofs that rest on Stet's experimental model of one:
+
+- Every throw is handed over to be saved before any of it is played back. That the better throw is
+  then kept, and on the right tab, is only tested.
+- A throw is put forward as a job's best only if it was made on that job's site.
+- A copy replaces the site on Yours only after a yes, and an edit is made only through the editor's
+  code. That nothing else alters Yours, such as a link, is only tested.
 
 ### Only tested
 
