@@ -22,12 +22,6 @@ in Chromium.
     stet prove          # proves the claims
     stet release        # writes the site to site/dist
 
-## Open questions for the owner
-
-- What should a no-spin challenge's par be, if the maker's best throw has spin? That throw can't be
-  its par, since three stars might then be out of reach. Today it's their best throw without spin,
-  and until one keeps 20% dry, Share says so and copies nothing.
-
 ## The rules
 
 The brief is SPEC.md. Where it's silent, this page has decided:
