@@ -1,5 +1,19 @@
 // Steps and readings that the page tests share.
-import test_tabs { BrowserTab, css }
+import test_tabs { BrowserTab, css, open_blank_tab, wait }
+
+pub fn open_device(width: Int, height: Int, is_phone: Bool) -> BrowserTab {
+  tab = open_blank_tab()
+  if is_phone { tab.add_touch_screen() }
+  tab.resize(width, height)
+  tab.visit("/")
+  tab
+}
+
+// Scrolls the page down, by default to its foot.
+pub fn scroll_down(tab: BrowserTab, pixels: F64 = 2000.0) {
+  tab.scroll_by(css(".stage"), 0.0, pixels)
+  wait(1s)
+}
 
 pub fn choose_job(tab: BrowserTab, number: Int) { tab.click(css("[role=tab]:nth-child({number})")) }
 

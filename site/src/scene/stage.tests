@@ -204,3 +204,42 @@ test "canceling a drag doesn't disturb the report of a throw that was made durin
   tab.cancel_touch()
   expect figures.size == 4 and tab.texts(css(".report dd")) == figures
 }
+
+fn picture() -> Text { role(:img, "The building site") }
+
+test "on a phone that's scrolled down to the report, a drag aims where the finger is" {
+  (height, is_canceled) = (each(844, 664), each(false, true))
+  tab = helpers.open_device(390, height, true)
+  helpers.throw_and_skip(tab, 45, 65, 0)
+  helpers.scroll_down(tab)
+  box = tab.bounding_box(picture())
+  tab.finger_down(picture(), 716.0, -473.0)
+  expect helpers.readings(tab) == ["45°", "65%", "none"] and tab.bounding_box(picture()) == box
+  tab.finger_move(picture(), 716.0 + 20.0 * 1800.0 / box.width, -473.0)
+  if is_canceled {
+    tab.cancel_touch()
+    expect helpers.readings(tab) == ["45°", "65%", "none"] and tab.is_visible("70% dry")
+    expect tab.bounding_box(picture()) == box
+  } else {
+    tab.finger_up()
+    expect helpers.readings(tab) == ["40°", "72%", "none"]
+  }
+}
+
+test "a mouse aims where it points, when the page is scrolled to a report under the controls" {
+  tab = open_tab("/")
+  helpers.choose_job(tab, 7)
+  helpers.copy_to_yours(tab)
+  tab.click("Edit")
+  helpers.add_prop(tab, "Post", "5", height: "2")
+  tab.click("Done")
+  helpers.throw_and_skip(tab, 59, 90, 0)
+  helpers.scroll_down(tab)
+  box = tab.bounding_box(picture())
+  point_to(tab, 861.0, 416.0)
+  tab.pointer_down()
+  expect tab.bounding_box(picture()) == box
+  point_to(tab, 861.0 + 2.0 * 1800.0 / box.width, 416.0)
+  tab.pointer_up()
+  expect helpers.readings(tab) == ["30°", "80%", "none"]
+}
