@@ -243,3 +243,56 @@ test "a mouse aims where it points, when the page is scrolled to a report under 
   tab.pointer_up()
   expect helpers.readings(tab) == ["30°", "80%", "none"]
 }
+
+type Scene = after_a_report | after_a_key_throw | with_a_number_typed | with_a_reason
+
+// Scrolls until the picture's top third is out of the window, or else to the foot of the page.
+fn scroll_into_picture(tab: BrowserTab) {
+  box = tab.bounding_box(picture())
+  helpers.scroll_down(tab, pixels: box.y + box.height / 3.0)
+}
+
+test "the picture stays where it is from press to release, whatever changes round it" {
+  set_time_limit(120s)
+  (width, height, by_finger) =
+    each((320, 568, true), (844, 390, true), (360, 740, false), (910, 740, false))
+  scene = each(Scene.after_a_report, :after_a_key_throw, :with_a_number_typed, :with_a_reason)
+  is_editing = scene is :with_a_number_typed | :with_a_reason
+  tab = helpers.open_device(width, height, by_finger)
+  helpers.choose_yours(tab)
+  if is_editing { tab.click("Edit") }
+  match scene {
+    :after_a_report => helpers.throw_and_skip(tab, 45, 65, 0)
+    :after_a_key_throw => {}
+    :with_a_number_typed => tab.type("Wind, m/s", "0.5")
+    :with_a_reason => helpers.enter(tab, "Rain, cm/m", "80")
+  }
+
+  // The drag begins on the post's top knob, and goes to where a throw at 30° and 80% opens.
+  scroll_into_picture(tab)
+  box = tab.bounding_box(picture())
+  for i, (x, y) in [(520.0, 130.0), (861.0, 416.0)] {
+    if not by_finger {
+      point_to(tab, x, y)
+      if i == 0 { tab.pointer_down() }
+    } else if i == 0 {
+      tab.finger_down(picture(), x, -y)
+    } else {
+      tab.finger_move(picture(), x, -y)
+    }
+
+    expect tab.bounding_box(picture()) == box
+  }
+
+  if scene == :after_a_key_throw {
+    for _ in 0..2 { tab.press("t") }
+    expect tab.count(css(".report")) == 1 and tab.bounding_box(picture()) == box
+  }
+
+  if by_finger { tab.finger_up() } else { tab.pointer_up() }
+  if is_editing {
+    expect tab.value("Post 1 height").to_float() == 4.2
+  } else {
+    expect helpers.readings(tab) == ["30°", "80%", "none"]
+  }
+}
