@@ -42,6 +42,8 @@ The brief is SPEC.md. Where it's silent, this page has decided:
   Only the throw is saved, and its score is worked out afresh. An aim that you haven't thrown isn't
   kept when you change jobs or reload.
 - The dry length is in whole centimeters, and its percentage is rounded down.
+- From press to release, the picture stays where it is in the window, however the page is scrolled.
+  A camera that's still pulling back or returning goes straight to where it was bound.
 - A drag that the browser cancels, as it does for a pinch, puts back the aim, and the report if
   there was one. Changing jobs ends a drag.
 - A throw from a friend's link earns its stars.

@@ -11,6 +11,7 @@
 /* The picture is about twice as wide as it's high, so this keeps the whole game in the window. */
 main {
   display: grid;
+  align-content: start;
   gap: 0.6rem;
   grid-template-columns: minmax(0, 1fr);
   width: min(100%, max(58rem, (100dvh - 12rem) * 1.98));

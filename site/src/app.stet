@@ -30,14 +30,14 @@ claim never uses yours.change_to except [editor.propose]
 claim before progress.record_job(job, outcome) { identical(outcome.site, job.site()) }
 
 view Page() {
-  <main on.keydown={keys.press(event)}>
+  <main style.min-height="{stage.held_heights?.page else 0.0}px" on.keydown={keys.press(event)}>
     <header class="masthead">
       <h1>"Umbrellas " <span>"All the Way Down"</span></h1>
       <JobTabs/>
       <div class="tools"><SoundButton/><Help/></div>
     </header>
     <tabs.Panel id="jobs" class="job" class.editing={game.is_editing}>
-      <Briefing/>
+      <Briefing height={stage.held_heights?.briefing}/>
       <Stage/>
       <Goals/>
       if game.is_editing { <EditPanel/> } else { <Controls/> }

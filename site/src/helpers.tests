@@ -1,5 +1,6 @@
 // Steps and readings that the page tests share.
 import test_tabs { BrowserTab, css, open_blank_tab, wait }
+import ./rules/geometry { Vector }
 
 pub fn open_device(width: Int, height: Int, is_phone: Bool) -> BrowserTab {
   tab = open_blank_tab()
@@ -13,6 +14,42 @@ pub fn open_device(width: Int, height: Int, is_phone: Bool) -> BrowserTab {
 pub fn scroll_down(tab: BrowserTab, pixels: F64 = 2000.0) {
   tab.scroll_by(css(".stage"), 0.0, pixels)
   wait(1s)
+}
+
+// A mouse or a finger, which goes by pixels of the window. Unlike the steps that name a target, it
+// never scrolls, and presses whatever is there.
+pub data Pointer { tab: BrowserTab, is_finger: Bool = false }
+
+fn Pointer.in_page(self, spot: Vector) -> Vector {
+  box = @tab.bounding_box(css("html"))
+  spot - Vector { x: box.x, y: box.y }
+}
+
+pub fn Pointer.move_to(self, spot: Vector) {
+  to = @in_page(spot)
+  if @is_finger {
+    @tab.finger_move(css("html"), to.x, to.y)
+  } else {
+    @tab.point_at(css("html"), to.x, to.y)
+  }
+}
+
+pub fn Pointer.press(self, spot: Vector) {
+  if @is_finger {
+    at = @in_page(spot)
+    @tab.finger_down(css("html"), at.x, at.y)
+  } else {
+    @move_to(spot)
+    @tab.pointer_down()
+  }
+}
+
+pub fn Pointer.release(self) { if @is_finger { @tab.finger_up() } else { @tab.pointer_up() } }
+
+// Where in the window a point of the site is, when the camera hasn't pulled back.
+pub fn spot_in_picture(tab: BrowserTab, x: F64, y: F64) -> Vector {
+  box = tab.bounding_box(css(".stage > svg"))
+  Vector { x: box.x, y: box.y } + Vector { x: x + 60.0, y: 790.0 - y } * (box.width / 1800.0)
 }
 
 pub fn choose_job(tab: BrowserTab, number: Int) { tab.click(css("[role=tab]:nth-child({number})")) }

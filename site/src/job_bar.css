@@ -13,6 +13,9 @@ p { flex: 1 1 22rem; margin: 0; color: var(--muted-foreground); font-size: 0.9re
   white-space: nowrap;
 }
 
+/* A press enters what's been typed, and if that rewrapped these, the page would shift under it. */
+.editable li { width: 10em; text-align: center }
+
 .job-number { font-weight: 700 }
 .tab-name { font-weight: 700 }
 .job-stars { min-height: 1.15em; font-size: 0.62rem }

@@ -43,14 +43,14 @@ fn title_and_brief() -> (Text, Text) {
   }
 }
 
-pub view Briefing() {
+pub view Briefing(height: F64?) {
   (title, brief) = title_and_brief()
 
-  <div class="briefing">
+  <div class="briefing" style.height={if height is some(pixels) { "{pixels}px" } else { none }}>
     <h2>{title}</h2>
     <SiteTools/>
     <p>{brief}</p>
-    <ul class="facts">
+    <ul class="facts" class.editable={game.is_editing}>
       <li>"{format.meters(game.site.path.length())} of path"</li>
       <li>{most_umbrellas(game.site.generations).with_noun("umbrella", "umbrellas")}</li>
       <li>{format.wind(game.site.wind)}</li>

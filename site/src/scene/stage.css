@@ -38,6 +38,7 @@ svg { display: block; width: 100%; touch-action: pinch-zoom }
 .aiming svg, .scored svg { cursor: crosshair }
 
 .world { transition: scale 0.5s ease-out }
+.dragged .world { transition: none }
 
 .gloom { fill: #27324d; opacity: 0; transition: opacity 0.6s }
 .flying .gloom { opacity: 0.22; transition-duration: 6s }

@@ -1,4 +1,5 @@
 // The picture of the site, in which the aim can be dragged.
+import page
 import ../editor
 import ../game
 import ../rules/jobs { Job }
@@ -20,6 +21,19 @@ var drag: Drag? = none
 
 live zoom = @drag?.zoom else camera.zoom_for(height_to_show())
 
+// A drag holds these heights too. The picture would move if the briefing above it were rewrapped,
+// or if a page that's been scrolled got shorter, as it does when aiming puts the report away.
+pub data Heights { page: F64, briefing: F64 }
+
+var heights_at_press: Heights? = none
+
+pub live held_heights = if @drag is none and editor.drag is none { none } else { @heights_at_press }
+
+fn measure_heights() -> Heights? {
+  (whole, briefing) = (try page.rect("main"), try page.rect(".briefing"))
+  Heights { page: whole.height, briefing: briefing.height }
+}
+
 // Otherwise canceling a drag would carry the last job's aim over to this one.
 task end_drag_with_job {
   restart on game.selected, game.site, game.is_editing
@@ -38,6 +52,7 @@ fn height_to_show() -> F64 {
 }
 
 fn start_drag(event: PointerEvent) {
+  @heights_at_press = measure_heights()
   if game.is_editing { return knobs.press(event) }
   if event.button != 0 or game.is_playing { return }
 
@@ -71,7 +86,7 @@ pub view Stage() {
   // A maker's site has the first job's sky and street.
   scenery = if game.selected is :job(job) { job } else { Job.garden }
 
-  <div class="stage sky-{scenery.name} {game.phase.name}">
+  <div class="stage sky-{scenery.name} {game.phase.name}" class.dragged={@drag is not none}>
     <svg
       viewBox="{camera.left} {camera.top} {camera.width} {camera.height}"
       role="img"

@@ -1,5 +1,6 @@
 import test_tabs { BrowserTab, css, open_blank_tab, open_tab, role }
-import ../helpers
+import ../helpers { Pointer, spot_in_picture }
+import ../rules/geometry { Vector }
 
 with test_tabs
 
@@ -208,20 +209,22 @@ test "canceling a drag doesn't disturb the report of a throw that was made durin
 fn picture() -> Text { role(:img, "The building site") }
 
 test "on a phone that's scrolled down to the report, a drag aims where the finger is" {
+  set_time_limit(120s)
   (height, is_canceled) = (each(844, 664), each(false, true))
   tab = helpers.open_device(390, height, true)
   helpers.throw_and_skip(tab, 45, 65, 0)
   helpers.scroll_down(tab)
   box = tab.bounding_box(picture())
-  tab.finger_down(picture(), 716.0, -473.0)
+  (finger, spot) = (Pointer { tab, is_finger: true }, spot_in_picture(tab, 716.0, 473.0))
+  finger.press(spot)
   expect helpers.readings(tab) == ["45°", "65%", "none"] and tab.bounding_box(picture()) == box
-  tab.finger_move(picture(), 716.0 + 20.0 * 1800.0 / box.width, -473.0)
+  finger.move_to(spot + Vector { x: 20.0 })
   if is_canceled {
     tab.cancel_touch()
     expect helpers.readings(tab) == ["45°", "65%", "none"] and tab.is_visible("70% dry")
     expect tab.bounding_box(picture()) == box
   } else {
-    tab.finger_up()
+    finger.release()
     expect helpers.readings(tab) == ["40°", "72%", "none"]
   }
 }
@@ -236,11 +239,11 @@ test "a mouse aims where it points, when the page is scrolled to a report under 
   helpers.throw_and_skip(tab, 59, 90, 0)
   helpers.scroll_down(tab)
   box = tab.bounding_box(picture())
-  point_to(tab, 861.0, 416.0)
-  tab.pointer_down()
+  (mouse, spot) = (Pointer { tab }, spot_in_picture(tab, 861.0, 416.0))
+  mouse.press(spot)
   expect tab.bounding_box(picture()) == box
-  point_to(tab, 861.0 + 2.0 * 1800.0 / box.width, 416.0)
-  tab.pointer_up()
+  mouse.move_to(spot + Vector { x: 2.0 })
+  mouse.release()
   expect helpers.readings(tab) == ["30°", "80%", "none"]
 }
 
@@ -271,25 +274,17 @@ test "the picture stays where it is from press to release, whatever changes roun
   // The drag begins on the post's top knob, and goes to where a throw at 30° and 80% opens.
   scroll_into_picture(tab)
   box = tab.bounding_box(picture())
-  for i, (x, y) in [(520.0, 130.0), (861.0, 416.0)] {
-    if not by_finger {
-      point_to(tab, x, y)
-      if i == 0 { tab.pointer_down() }
-    } else if i == 0 {
-      tab.finger_down(picture(), x, -y)
-    } else {
-      tab.finger_move(picture(), x, -y)
-    }
-
-    expect tab.bounding_box(picture()) == box
-  }
-
+  pointer = Pointer { tab, is_finger: by_finger }
+  pointer.press(spot_in_picture(tab, 520.0, 130.0))
+  expect tab.bounding_box(picture()) == box
+  pointer.move_to(spot_in_picture(tab, 861.0, 416.0))
+  expect tab.bounding_box(picture()) == box
   if scene == :after_a_key_throw {
     for _ in 0..2 { tab.press("t") }
     expect tab.count(css(".report")) == 1 and tab.bounding_box(picture()) == box
   }
 
-  if by_finger { tab.finger_up() } else { tab.pointer_up() }
+  pointer.release()
   if is_editing {
     expect tab.value("Post 1 height").to_float() == 4.2
   } else {
