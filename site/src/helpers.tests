@@ -46,6 +46,30 @@ pub fn Pointer.press(self, spot: Vector) {
 
 pub fn Pointer.release(self) { if @is_finger { @tab.finger_up() } else { @tab.pointer_up() } }
 
+pub fn Pointer.click(self, spot: Vector) {
+  @press(spot)
+  @release()
+}
+
+// A finger never comes down twice on quite the same spot.
+pub fn Pointer.double_click(self, spot: Vector) {
+  if @is_finger {
+    @click(spot)
+    wait(150ms)
+    @click(spot + Vector { x: 4.0, y: -3.0 })
+  } else {
+    @move_to(spot)
+    @tab.double_click(css("html"))
+  }
+}
+
+// Scrolls the target into view, and gives its middle.
+pub fn spot_on(tab: BrowserTab, target: Str) -> Vector {
+  tab.hover(target)
+  box = tab.bounding_box(target)
+  Vector { x: box.x + box.width / 2.0, y: box.y + box.height / 2.0 }
+}
+
 // Where in the window a point of the site is, when the camera hasn't pulled back.
 pub fn spot_in_picture(tab: BrowserTab, x: F64, y: F64) -> Vector {
   box = tab.bounding_box(css(".stage > svg"))
