@@ -1,5 +1,6 @@
 import test_tabs { BrowserTab, css, open_tab, wait }
 import ./helpers { Pointer, readings, spot_in_picture, spot_on, throw_and_skip }
+import ./rules/geometry { Vector }
 
 with test_tabs
 
@@ -59,4 +60,74 @@ test "a press somewhere else works at once" {
   pointer.click(spot_on(tab, "Hint"))
   pointer.click(spot_in_picture(tab, 861.0, 416.0))
   expect readings(tab) == ["30°", "80%", "25°/s right"]
+}
+
+// Each of the presses that moves things about, or takes something off the screen.
+table Press    | label: Str {
+  hint         | "Hint"
+  next_job     | "Next job"
+  throw        | "Throw"
+  slider       | "Spin"
+  low_aim      | ""
+  high_aim     | ""
+  edit_site    | "Edit"
+  done         | "Done"
+  add          | "Add"
+  remove       | "Remove Post 1"
+  help         | "How to play"
+  back_to_work | "Back to work"
+  ask_to_copy  | "Copy to Yours"
+  agree        | "Copy"
+  decline      | "Cancel"
+  dismiss      | "Dismiss"
+}
+
+fn get_ready_for(tab: BrowserTab, press: Press) -> Vector {
+  if press is :edit_site | :done | :add | :remove { helpers.choose_yours(tab) }
+  match press {
+    :hint | :next_job | :throw | :slider | :low_aim | :dismiss => throw_and_skip(tab, 45, 65, 0)
+    :done | :add | :remove => tab.click("Edit")
+    :back_to_work => tab.click("How to play")
+    :agree | :decline => tab.click("Copy to Yours")
+    :high_aim | :edit_site | :help | :ask_to_copy => {}
+  }
+
+  if press == :dismiss { tab.click("Hint") }
+  if press is :throw | :slider | :low_aim { helpers.scroll_down(tab) } else { wait(1s) }
+  match press {
+    :low_aim => spot_in_picture(tab, 861.0, 300.0)
+    :high_aim => spot_in_picture(tab, 700.0, 770.0)
+    else => spot_on(tab, press.label)
+  }
+}
+
+test "a double click or a double tap leaves the page and its focus just as a single one does" {
+  set_time_limit(120s)
+  (width, height, is_finger) = each((1280, 800, false), (390, 664, true))
+  press = Press.all[each(0..Press.all.size)]
+  var pages = List<(Text, List<Text>)>()
+  for is_double in [false, true] {
+    tab = helpers.open_device(width, height, is_finger, browser: "{is_double}")
+    (pointer, spot) = (Pointer { tab, is_finger }, get_ready_for(tab, press))
+    if is_double { pointer.double_click(spot) } else { pointer.click(spot) }
+    pages.push((tab.screen(), tab.texts(css(":focus"))))
+    tab.close()
+  }
+
+  expect pages[1] == pages[0]
+}
+
+test "quick presses all count on something that the first one left as it was" {
+  tab = open_tab("/")
+  pointer = Pointer { tab, is_finger: each(false, true) }
+  pointer.double_click(spot_on(tab, "Sound"))
+  expect tab.stored(:local, "sound") is not none
+    and tab.attribute("Sound", "aria-pressed") == "true"
+
+  spot = spot_in_picture(tab, 500.0, 600.0)
+  pointer.click(spot)
+  pointer.press(spot)
+  pointer.move_to(spot_in_picture(tab, 861.0, 416.0))
+  pointer.release()
+  expect readings(tab) == ["30°", "80%", "none"]
 }

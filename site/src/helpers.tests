@@ -2,8 +2,8 @@
 import test_tabs { BrowserTab, css, open_blank_tab, wait }
 import ./rules/geometry { Vector }
 
-pub fn open_device(width: Int, height: Int, is_phone: Bool) -> BrowserTab {
-  tab = open_blank_tab()
+pub fn open_device(width: Int, height: Int, is_phone: Bool, browser: Str = "tab") -> BrowserTab {
+  tab = open_blank_tab(browser: browser)
   if is_phone { tab.add_touch_screen() }
   tab.resize(width, height)
   tab.visit("/")
