@@ -46,6 +46,9 @@ The brief is SPEC.md. Where it's silent, this page has decided:
   A camera that's still pulling back or returning goes straight to where it was bound.
 - A drag that the browser cancels, as it does for a pinch, puts back the aim, and the report if
   there was one. Changing jobs ends a drag.
+- The second click of a double click or tap is ignored if the first brought something else under
+  the pointer, or moved what's there. A second tap is one within half a second and 24 pixels. Quick
+  presses on something that stays as it was, such as a field's arrows, all count.
 - A throw from a friend's link earns its stars.
 - The chart marks a shut umbrella as a dive if it was flung level or downward, whatever it then hit,
   and otherwise as a strike. Either way, its star is drawn where it touched.
@@ -235,6 +238,7 @@ the sounds sound, or that shut umbrellas stand out.
 - site/src/game.stet plays an outcome back, and editor.stet changes Yours. progress.stet keeps the
   jobs' best throws, yours.stet the player's site and its No spin, and received.stet the latest
   challenge, each under a key of its own.
+- double_clicks.stet hears every press before the rest of the page does.
 - site/src/scene/ draws the picture, and the other files in site/src/ are the controls around it.
 
 It uses Stet's look, icons, tabs, dialog, toasts, tooltips and shortcuts. It leaves these parts that

@@ -62,8 +62,8 @@ test "a press somewhere else works at once" {
   expect readings(tab) == ["30°", "80%", "25°/s right"]
 }
 
-// Each of the presses that moves things about, or takes something off the screen.
-table Press    | label: Str {
+// Each of the things to press that moves others about, or takes something off the screen.
+table Control  | label: Str {
   hint         | "Hint"
   next_job     | "Next job"
   throw        | "Throw"
@@ -82,9 +82,9 @@ table Press    | label: Str {
   dismiss      | "Dismiss"
 }
 
-fn get_ready_for(tab: BrowserTab, press: Press) -> Vector {
-  if press is :edit_site | :done | :add | :remove { helpers.choose_yours(tab) }
-  match press {
+fn get_ready_for(tab: BrowserTab, control: Control) -> Vector {
+  if control is :edit_site | :done | :add | :remove { helpers.choose_yours(tab) }
+  match control {
     :hint | :next_job | :throw | :slider | :low_aim | :dismiss => throw_and_skip(tab, 45, 65, 0)
     :done | :add | :remove => tab.click("Edit")
     :back_to_work => tab.click("How to play")
@@ -92,25 +92,26 @@ fn get_ready_for(tab: BrowserTab, press: Press) -> Vector {
     :high_aim | :edit_site | :help | :ask_to_copy => {}
   }
 
-  if press == :dismiss { tab.click("Hint") }
-  if press is :throw | :slider | :low_aim { helpers.scroll_down(tab) } else { wait(1s) }
-  match press {
+  if control == :dismiss { tab.click("Hint") }
+  if control is :throw | :slider | :low_aim { helpers.scroll_down(tab) } else { wait(1s) }
+  match control {
+    :slider => spot_on(tab, control.label) + Vector { x: 40.0 }
     :low_aim => spot_in_picture(tab, 861.0, 300.0)
     :high_aim => spot_in_picture(tab, 700.0, 770.0)
-    else => spot_on(tab, press.label)
+    else => spot_on(tab, control.label)
   }
 }
 
 test "a double click or a double tap leaves the page and its focus just as a single one does" {
   set_time_limit(120s)
   (width, height, is_finger) = each((1280, 800, false), (390, 664, true))
-  press = Press.all[each(0..Press.all.size)]
-  var pages = List<(Text, List<Text>)>()
+  control = Control.all[each(0..Control.all.size)]
+  var pages = List<(Text, Text?)>()
   for is_double in [false, true] {
     tab = helpers.open_device(width, height, is_finger, browser: "{is_double}")
-    (pointer, spot) = (Pointer { tab, is_finger }, get_ready_for(tab, press))
+    (pointer, spot) = (Pointer { tab, is_finger }, get_ready_for(tab, control))
     if is_double { pointer.double_click(spot) } else { pointer.click(spot) }
-    pages.push((tab.screen(), tab.texts(css(":focus"))))
+    pages.push((tab.screen(), tab.attribute(css(":focus"), "id")))
     tab.close()
   }
 

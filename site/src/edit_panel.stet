@@ -74,6 +74,7 @@ view PropRow(at: Size, piece: Piece) {
     <button
       class="ghost"
       aria-label="Remove {name}"
+      data-stands-for="{piece.kind.name} at {piece.x}, {piece.height} high"
       on.click={editor.propose(editing.removed(editor.plan, at))}
     >
       <Icon name={icons.x}/>

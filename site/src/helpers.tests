@@ -20,24 +20,28 @@ pub fn scroll_down(tab: BrowserTab, pixels: F64 = 2000.0) {
 // never scrolls, and presses whatever is there.
 pub data Pointer { tab: BrowserTab, is_finger: Bool = false }
 
-fn Pointer.in_page(self, spot: Vector) -> Vector {
-  box = @tab.bounding_box(css("html"))
+fn Pointer.surface(self) -> Text {
+  if @tab.count(css("dialog[open]")) > 0 { css("dialog[open]") } else { css("html") }
+}
+
+fn Pointer.on_surface(self, spot: Vector) -> Vector {
+  box = @tab.bounding_box(@surface())
   spot - Vector { x: box.x, y: box.y }
 }
 
 pub fn Pointer.move_to(self, spot: Vector) {
-  to = @in_page(spot)
+  to = @on_surface(spot)
   if @is_finger {
-    @tab.finger_move(css("html"), to.x, to.y)
+    @tab.finger_move(@surface(), to.x, to.y)
   } else {
-    @tab.point_at(css("html"), to.x, to.y)
+    @tab.point_at(@surface(), to.x, to.y)
   }
 }
 
 pub fn Pointer.press(self, spot: Vector) {
   if @is_finger {
-    at = @in_page(spot)
-    @tab.finger_down(css("html"), at.x, at.y)
+    at = @on_surface(spot)
+    @tab.finger_down(@surface(), at.x, at.y)
   } else {
     @move_to(spot)
     @tab.pointer_down()
@@ -59,7 +63,7 @@ pub fn Pointer.double_click(self, spot: Vector) {
     @click(spot + Vector { x: 4.0, y: -3.0 })
   } else {
     @move_to(spot)
-    @tab.double_click(css("html"))
+    @tab.double_click(@surface())
   }
 }
 

@@ -1,5 +1,6 @@
 // The picture of the site, in which the aim can be dragged.
 import page
+import ../double_clicks
 import ../editor
 import ../game
 import ../rules/jobs { Job }
@@ -61,6 +62,14 @@ fn start_drag(event: PointerEvent) {
   follow_drag(event)
 }
 
+// A slow double click isn't known for one until its second press has begun a drag.
+fn undo_stray_press() {
+  if not double_clicks.is_stray { return }
+  editor.cancel_drag()
+  if @drag is some(held) { game.go_back_to(held.before) }
+  @drag = none
+}
+
 fn follow_drag(event: PointerEvent) {
   if game.is_editing { return knobs.follow(event) }
   if @drag?.pointer != event.id or game.is_playing { return }
@@ -91,7 +100,9 @@ pub view Stage() {
       viewBox="{camera.left} {camera.top} {camera.width} {camera.height}"
       role="img"
       aria-label="The building site"
+      data-stands-for="zoom {@zoom}"
       on.pointerdown={start_drag(event)}
+      on.mousedown={undo_stray_press()}
       on.pointermove={follow_drag(event)}
       on.pointerup={end_drag(event, false)}
       on.pointercancel={end_drag(event, true)}
