@@ -116,3 +116,14 @@ test "nothing that a person does at random from the editor breaks the page" {
   tab.click("Edit")
   tab.run_random_steps(40)
 }
+
+test "in any window, each dialog opens with its heading in view" {
+  (width, height) = windows[each(0..windows.size)]
+  tab = open_window(width, height, "/")
+  for opener in ["How to play", "Copy to Yours"] {
+    tab.click(opener)
+    (box, heading) = (tab.bounding_box(css("dialog")), tab.bounding_box(css("dialog h2")))
+    expect 0.0 <= box.y <= heading.y and heading.y + heading.height <= F64(height)
+    tab.press("escape")
+  }
+}
