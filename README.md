@@ -49,6 +49,7 @@ The brief is SPEC.md. Where it's silent, this page has decided:
 - The second click of a double click or tap is ignored if the first brought something else under
   the pointer, or moved what's there. A second tap is one within half a second and 24 pixels. Quick
   presses on something that stays as it was, such as a field's arrows, all count.
+- The help always opens at its heading.
 - A throw from a friend's link earns its stars.
 - The chart marks a shut umbrella as a dive if it was flung level or downward, whatever it then hit,
   and otherwise as a strike. Either way, its star is drawn where it touched.

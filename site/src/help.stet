@@ -16,7 +16,8 @@ pub view Help() {
   </button>
   if @is_open {
     <dialog.Dialog class="help" aria-label="The rules" on.close={@is_open = false}>
-      <h2>"One very odd umbrella"</h2>
+      // Otherwise the focus would go to the button at the end, and scroll the rules out of sight.
+      <h2 tabindex="-1" autofocus>"One very odd umbrella"</h2>
       <p>"The concrete is wet, the rain is coming, and you have one throw."</p>
       <ul>
         <li>
