@@ -1,5 +1,5 @@
 import test_tabs { BrowserTab, css, wait }
-import ./helpers { site }
+import ./helpers { Pointer, site, spot_in_picture }
 
 with test_tabs
 
@@ -66,4 +66,87 @@ test "a number that's been put right brings no notice" {
   tab.type("Path to, m", "16")
   tab.click("Done")
   expect site(tab)[0] == "9.80 m of path" and tab.count(css(".toast")) == 0
+}
+
+type Next = refused_add | remove | other_tab | done | help | sound | other_number | knob
+
+fn drag_path_start(tab: BrowserTab, to: F64, is_phone: Bool) {
+  pointer = Pointer { tab, is_finger: is_phone }
+  pointer.press(spot_in_picture(tab, 400.0, -70.0))
+  pointer.move_to(spot_in_picture(tab, to, -70.0))
+  pointer.release()
+}
+
+// With eight props, a phone has to scroll between the picture, the reason and Add.
+fn edit_a_full_site(width: Int, height: Int, is_phone: Bool) -> BrowserTab {
+  tab = helpers.open_device(width, height, is_phone)
+  helpers.choose_job(tab, 8)
+  helpers.copy_to_yours(tab)
+  tab.click("Edit")
+  for _ in 0..3 { tab.click("Add") }
+  tab
+}
+
+test "whatever is pressed next does its job, and leaves the reason in view for as long as Done does" {
+  set_time_limit(120s)
+  (width, height, is_phone, is_entered) = each(
+    (1280, 800, false, false),
+    (1280, 800, false, true),
+    (390, 664, true, false),
+    (844, 390, true, true),
+  )
+
+  next = Next.all[each(0..Next.all.size)]
+  tab = edit_a_full_site(width, height, is_phone)
+  tab.type("Path to, m", "17")
+  if is_entered or next == :knob { tab.press_in("Path to, m", "enter") }
+  match next {
+    :refused_add => press(tab, "Add", is_phone)
+    :remove => press(tab, "Remove Post 2", is_phone)
+    :other_tab => press(tab, css("[role=tab]:nth-child(2)"), is_phone)
+    :done => press(tab, "Done", is_phone)
+    :help => press(tab, "How to play", is_phone)
+    :sound => press(tab, "Sound", is_phone)
+    :other_number => tab.press_in("Wind, m/s", "up")
+    :knob => {
+      tab.hover(css(".stage"))
+      drag_path_start(tab, 500.0, is_phone)
+    }
+  }
+
+  wait(4500ms)
+  expect is_in_view(tab, path_reason, height)
+    and tab.count(css(".toast", showing: path_reason)) <= 1
+  expect match next {
+    :refused_add => is_in_view(tab, "There's room for only 8 props.", height)
+    :remove => tab.count(css(".prop button.ghost")) == 7
+    :other_tab => tab.is_visible("The School Run")
+    :done => tab.is_visible("Throw")
+    :help => tab.is_visible("Back to work")
+    :sound => tab.attribute("Sound", "aria-pressed") == "false"
+    :other_number => tab.value("Wind, m/s").to_float() == 0.4
+    :knob => site(tab).has("from 500")
+  }
+}
+
+test "a refused drag gets its reason in view, even where the editor's fields aren't" {
+  (width, height) = each((390, 664), (844, 390))
+  tab = edit_a_full_site(width, height, true)
+  tab.hover("Sound")
+  tab.hover(css(".stage"))
+  drag_path_start(tab, 200.0, true)
+  wait(4500ms)
+  expect is_in_view(tab, path_reason, height)
+}
+
+test "a notice doesn't take the press that brought it" {
+  is_phone = each(false, true)
+  tab = edit_a_full_site(844, 390, is_phone)
+  helpers.enter(tab, "Path to, m", "17")
+  tab.type("Generations", "2")
+  box = tab.bounding_box("Remove Post 2")
+  tab.scroll_by("Generations", 0.0, box.y - 130.0)
+  wait(1s)
+  press(tab, "Remove Post 2", is_phone)
+  expect tab.count(css(".prop button.ghost")) == 7 and is_in_view(tab, path_reason, 390)
 }
