@@ -1,8 +1,9 @@
 // Keeps the second press of a double click off whatever the first one brought under the pointer.
 // Stet does that for a button that's new, but not for the picture, a slider or the focus.
 //
-// An element that can stay where it is and come to mean something else, as a prop's ✕ can, gives
-// its present meaning in `data-stands-for`.
+// Some elements can stay under the pointer and come to mean something else, as a prop's ✕ and the
+// picture can. Those give their meaning in `data-stands-for`, and are new if that or their place
+// is.
 import browser
 import page { Rect }
 import ./rules/geometry { Vector }
@@ -12,7 +13,7 @@ const longest_gap = 500ms
 const mouse_wobble = 5.0
 const finger_wobble = 24.0
 
-data Target { element: Element, box: Rect, stands_for: Text? }
+data Target { element: Element, meaning: (Text, Rect)? = none }
 data Press { target: Target, spot: Vector }
 
 var first: Press? = none
@@ -28,21 +29,20 @@ task listen {
   window.on_touchstart(event => touch(event), capture: true, passive: false)
   window.on_mousedown(event => mouse_down(event), capture: true)
   window.on_click(event => click(event), capture: true)
+  window.on_keydown(_ => wait_for_second_press.stop(), capture: true)
 }
 
 fn target_of(event: browser.PointerEvent) -> Target? {
   hit = try event.target?.as<Element>()
-  element = hit.closest("[data-stands-for]") else hit
+  element = hit.closest("[data-stands-for]") else return Target { element: hit }
+  stands_for = try element.get_attribute("data-stands-for")
   box = element.get_bounding_client_rect()
-  Target {
-    element,
-    box: Rect { x: box.x, y: box.y, width: box.width, height: box.height },
-    stands_for: element.get_attribute("data-stands-for"),
-  }
+  place = Rect { x: box.x, y: box.y, width: box.width, height: box.height }
+  Target { element, meaning: (stands_for, place) }
 }
 
 fn Target.is_same_as(self, other: Target) -> Bool {
-  @element.is_same_node(other.element) and @box == other.box and @stands_for == other.stands_for
+  @element.is_same_node(other.element) and @meaning == other.meaning
 }
 
 fn spot_of(event: browser.PointerEvent) -> Vector {

@@ -132,3 +132,12 @@ test "quick presses all count on something that the first one left as it was" {
   pointer.release()
   expect readings(tab) == ["30°", "80%", "none"]
 }
+
+test "a tap that comes after some typing isn't the second half of a double tap" {
+  tab = helpers.open_device(390, 664, true)
+  edit_job_8(tab)
+  tab.tap("Remove Post 2")
+  tab.press("shift")
+  tab.tap("Remove Sign 2")
+  expect props(tab).size == 3
+}

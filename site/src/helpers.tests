@@ -48,7 +48,9 @@ pub fn Pointer.press(self, spot: Vector) {
   }
 }
 
-pub fn Pointer.release(self) { if @is_finger { @tab.finger_up() } else { @tab.pointer_up() } }
+pub fn Pointer.release(self) {
+  if @is_finger { @tab.finger_up() } else { @tab.pointer_up() }
+}
 
 pub fn Pointer.click(self, spot: Vector) {
   @press(spot)
