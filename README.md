@@ -47,7 +47,7 @@ The brief is SPEC.md. Where it's silent, this page has decided:
 - A drag that the browser cancels, as it does for a pinch, puts back the aim, and the report if
   there was one. Changing jobs ends a drag.
 - The second click of a double click or tap is ignored if the first brought something else under
-  the pointer, or moved what's there. A second tap is one within half a second and 24 pixels. Quick
+  the pointer, or moved the picture. A second tap is one within half a second and 24 pixels. Quick
   presses on something that stays as it was, such as a field's arrows, all count.
 - The help always opens at its heading.
 - A throw from a friend's link earns its stars.
@@ -73,6 +73,10 @@ throws. A change that breaks one of these limits isn't made, and the page says w
 The maker's best throw is the par, once it scores at least 20%. The goals are 60%, 80% and all of
 par's percentage, rounded up. Without a par there are no goals, stars, Hint or Share.
 
+- A refusal's reason is shown beside Done. It passes to a notice, for five seconds, if a press closes
+  the editor, or if it's covered or out of the window. A typed number's also does when anything else
+  is changed or typed in, but not when that number is tried again.
+- A field that's left empty asks for no change, and gets its number back.
 - Any change to the site clears its best and its last throw, and keeps the aim.
 - A drag is one change, which is made when it's let go. It changes nothing if it's canceled, or if
   it's let go where it began or where it would break a limit. Escape or a second finger cancels it.

@@ -60,6 +60,9 @@ main {
   .job.editing { grid-template-columns: minmax(0, 1fr) 21rem; grid-template-rows: auto auto 1fr; column-gap: 1rem }
   .job.editing .briefing { grid-column: 1 / -1 }
   .job.editing .edit-panel { grid-area: 2 / 2 / 4 / 3 }
+
+  /* The editor's fields are where the notices would be. */
+  main:has(.editing) .toasts { --toasts-inset: auto auto 1rem 1rem }
 }
 
 .tools { display: flex }

@@ -1,6 +1,7 @@
 // The fields that lay out a site by exact numbers.
 import icons { Icon }
 import ./editor
+import ./game
 import ./rules/editing { Setting }
 import ./rules/layout { Kind, Piece }
 
@@ -14,17 +15,13 @@ table title(kind: Kind) -> Str {
   :sign   => "Sign"
 }
 
-fn set(setting: Setting, value: Int) {
-  editor.propose(editing.changed(editor.plan, setting, value))
-}
-
 pub view EditPanel() {
   <section class="edit-panel" aria-label="Edit your site">
     <div class="bar">
       <p class="refusal" role="alert">
         if editor.refusal is some(fault) { {editor.reason(fault)} }
       </p>
-      <button class="primary" autofocus on.click={editor.finish()}>"Done"</button>
+      <button class="primary" autofocus on.click={game.stop_editing()}>"Done"</button>
     </div>
     <div class="settings">
       <label>"Path from, m" <MetersField setting={:path_from} step="0.1"/></label>
@@ -44,11 +41,14 @@ pub view EditPanel() {
   </section>
 }
 
+// A field moves on as soon as it's typed in. If it waited for the press that enters it, the notice
+// could come up over that press's button, and take the click.
 view MetersField(setting: Setting, ...input) {
   <input
     type="number"
     value={Meters.units(setting.value_in(editor.shown_plan))}
-    on.change={set(setting, value.units)}
+    on.beforeinput={editor.move_on_to(setting)}
+    on.change={editor.set(setting, value.units)}
     ...
   />
 }
@@ -57,7 +57,8 @@ view WholeField(setting: Setting, ...input) {
   <input
     type="number"
     value={setting.value_in(editor.shown_plan)}
-    on.change={set(setting, value)}
+    on.beforeinput={editor.move_on_to(setting)}
+    on.change={editor.set(setting, value)}
     ...
   />
 }

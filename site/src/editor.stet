@@ -1,8 +1,9 @@
 // Editing Yours: each change is saved as it's made, or else refused with its reason.
+import page
 import widgets/toasts
 import ./format { meters }
 import ./game
-import ./rules/editing
+import ./rules/editing { Setting }
 import ./rules/geometry { Vector }
 import ./rules/layout { Fault, Layout, Plan }
 import ./scene/grips { Grip }
@@ -10,8 +11,11 @@ import ./yours
 
 pub live plan = yours.card.layout.plan
 
-// Why the latest change wasn't made.
-var last_refusal: Fault? = none
+// Why the latest change wasn't made, and its field if it was typed. The editor shows this until it
+// passes to a notice.
+data Refusal { fault: Fault, field: Setting? = none }
+
+var last_refusal: Refusal? = none
 
 // A drag is only shown until it's let go, so one that's canceled has nothing to undo.
 pub data Drag { pointer: Int, grip: Grip, start: Vector, wanted: Plan, has_moved: Bool = false }
@@ -20,7 +24,7 @@ pub var drag: Drag? = none
 
 pub live shown_plan = @drag?.wanted else @plan
 
-pub live refusal = if @drag is some(held) { held.wanted.fault() } else { @last_refusal }
+pub live refusal = if @drag is some(held) { held.wanted.fault() } else { @last_refusal?.fault }
 
 // The site as it would be if the drag were let go now.
 pub live shown_site = if @drag is some(held) and Layout.of(held.wanted) is some(draft) {
@@ -36,20 +40,51 @@ task end_drag_with_site {
   cancel_drag()
 }
 
-pub fn begin() {
-  @last_refusal = none
-  game.start_editing()
+// The editor may have been closed, covered or scrolled away, even by the press that was refused.
+task keep_reason_in_view {
+  run while @last_refusal is not none
+  restart on @last_refusal, game.is_editing
+
+  loop {
+    await next_draw()
+    if not is_reason_in_view() { return move_reason_to_notice("Your last change") }
+    await Window.wait_for(["click"])
+  }
 }
 
-pub fn finish() {
-  // Pressing Done enters what's in a field, so there may have been no time to read this.
-  if @last_refusal is some(fault) { toasts.show("Your last change wasn't made. {reason(fault)}") }
-  game.stop_editing()
+fn is_reason_in_view() -> Bool {
+  box = page.rect(".refusal:not(:empty)") else return false
+  (_, height) = Window.size()
+  is_covered = page.exists("dialog[open]")
+    or (page.rect(".toasts:has(.toast)") is some(notices) and notices.overlaps(box))
+  0.0 <= box.y and box.y + box.height <= F64(height) and not is_covered
 }
 
-pub fn propose(wanted: Plan) {
-  @last_refusal = wanted.fault()
+fn move_reason_to_notice(change: Str) {
+  refused = @last_refusal.take() else return
+
+  // Later notices never push a warning out.
+  toasts.show("{change} wasn't made. {reason(refused.fault)}", kind: :warning)
+}
+
+// A press enters what's in a field, so there may have been no time to read why that was refused.
+// Its reason is dropped only for another try at the same number.
+pub fn move_on_to(setting: Setting?) {
+  if @last_refusal?.field is some(field) and setting != field {
+    move_reason_to_notice("An earlier change")
+  }
+}
+
+// `setting` is the number that this changes, if it's just one.
+pub fn propose(wanted: Plan, setting: Setting? = none) {
+  move_on_to(setting)
+  @last_refusal = wanted.fault().map(fault => Refusal { fault })
   if Layout.of(wanted) is some(allowed) { yours.change_to(allowed) }
+}
+
+pub fn set(setting: Setting, value: Int) {
+  propose(editing.changed(@plan, setting, value), setting: setting)
+  if edit @last_refusal is some(refused) { refused.field = setting }
 }
 
 pub fn grab(pointer: Int, grip: Grip, start: Vector) {
@@ -69,7 +104,7 @@ pub fn let_go(pointer: Int) {
   held = @drag else return
   if held.pointer != pointer { return }
   @drag = none
-  if held.has_moved { propose(held.wanted) }
+  if held.has_moved { propose(held.wanted, setting: held.grip.setting) }
 }
 
 pub fn cancel_drag() { @drag = none }

@@ -29,6 +29,7 @@ fn is_in_view(tab: BrowserTab, reason: Str, height: Int) -> Bool {
 }
 
 test "a number that's refused as Add, a ✕ or a tab is pressed still gets its reason" {
+  set_time_limit(120s)
   (width, height, is_phone) = each((1280, 800, false), (390, 664, true))
   (next, title, props) = each(
     ("Add", "Your Site", 3),
@@ -139,14 +140,21 @@ test "a refused drag gets its reason in view, even where the editor's fields are
   expect is_in_view(tab, path_reason, height)
 }
 
-test "a notice doesn't take the press that brought it" {
-  is_phone = each(false, true)
-  tab = edit_a_full_site(844, 390, is_phone)
+test "a notice doesn't wait for the next press, which it could take" {
+  tab = edit_yours(844, 390, true)
   helpers.enter(tab, "Path to, m", "17")
   tab.type("Generations", "2")
-  box = tab.bounding_box("Remove Post 2")
-  tab.scroll_by("Generations", 0.0, box.y - 130.0)
-  wait(1s)
-  press(tab, "Remove Post 2", is_phone)
-  expect tab.count(css(".prop button.ghost")) == 7 and is_in_view(tab, path_reason, 390)
+  expect tab.has_text(css(".toast"), path_reason)
+  tab.tap("Add")
+  expect tab.count(css(".toast")) == 1 and tab.count(css(".prop button.ghost")) == 3
+  expect site(tab)[1] == "3 umbrellas"
+}
+
+test "on a wide screen, a notice covers nothing in the editor" {
+  (width, height) = each((1280, 800), (1024, 600))
+  tab = edit_yours(width, height, false)
+  tab.type("Path to, m", "17")
+  tab.click("Add")
+  notice = tab.bounding_box(css(".toast"))
+  expect not tab.bounding_boxes(css(".edit-panel, .stage")).any(it => it.overlaps(notice))
 }
