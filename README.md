@@ -216,6 +216,9 @@ Other tests check that:
   fitting ten sizes of window, with notices clear of the controls.
 - So do editing by mouse, finger and keys, copying, challenges and their links, and the counts at
   the picture's edges. Damage to what's saved for Yours or a challenge leaves the jobs' bests alone.
+- The picture stays still during a drag on a scrolled page, and each dialog opens at its heading.
+- A double click or tap leaves the page as a single one does, on sixteen things that can be pressed.
+- A refused number's reason stays in view after eight kinds of press, and each still does its job.
 - On a no-spin challenge, neither the aim nor the last throw has spin. That's checked after every
   event of every page test, which aim by slider, keys, drag and Hint, and at random.
 - The No spin checkbox chooses what's shared. A link, a site and a challenge from before it open as
@@ -229,7 +232,8 @@ kept under "best-throws.unread". In the same way, a saved site is checked agains
 read. If it fails, Yours starts afresh or the challenge goes, and nothing else is touched.
 
 It isn't proved that working out a throw always ends, or that it never panics. Nothing checks how
-the sounds sound, or that shut umbrellas stand out.
+the sounds sound, or that shut umbrellas stand out. That a drag stops the camera, and that a slow
+double click is caught too, were only tried by hand.
 
 ## The code
 
