@@ -73,9 +73,9 @@ throws. A change that breaks one of these limits isn't made, and the page says w
 The maker's best throw is the par, once it scores at least 20%. The goals are 60%, 80% and all of
 par's percentage, rounded up. Without a par there are no goals, stars, Hint or Share.
 
-- A refusal's reason is shown beside Done. It passes to a notice, for five seconds, if a press closes
-  the editor, or if it's covered or out of the window. A typed number's also does when anything else
-  is changed or typed in, but not when that number is tried again.
+- A refusal's reason is shown beside Done until the next change. It also gets one notice, for five
+  seconds, if it's covered or out of the window, or the editor is closed. So does a typed number's
+  when anything else is changed or typed in, but not when that number is tried again.
 - A field that's left empty asks for no change, and gets its number back.
 - Any change to the site clears its best and its last throw, and keeps the aim.
 - A drag is one change, which is made when it's let go. It changes nothing if it's canceled, or if

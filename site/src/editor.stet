@@ -11,9 +11,8 @@ import ./yours
 
 pub live plan = yours.card.layout.plan
 
-// Why the latest change wasn't made, and its field if it was typed. The editor shows this until it
-// passes to a notice.
-data Refusal { fault: Fault, field: Setting? = none }
+// Why the latest change wasn't made, and its field if it was typed.
+data Refusal { fault: Fault, field: Setting? = none, is_announced: Bool = false }
 
 var last_refusal: Refusal? = none
 
@@ -40,14 +39,19 @@ task end_drag_with_site {
   cancel_drag()
 }
 
+pub fn begin() {
+  @last_refusal = none
+  game.start_editing()
+}
+
 // The editor may have been closed, covered or scrolled away, even by the press that was refused.
 task keep_reason_in_view {
-  run while @last_refusal is not none
+  run while @last_refusal?.is_announced == false
   restart on @last_refusal, game.is_editing
 
   loop {
     await next_draw()
-    if not is_reason_in_view() { return move_reason_to_notice("Your last change") }
+    if not is_reason_in_view() { return announce_refusal("Your last change") }
     await Window.wait_for(["click"])
   }
 }
@@ -60,18 +64,20 @@ fn is_reason_in_view() -> Bool {
   0.0 <= box.y and box.y + box.height <= F64(height) and not is_covered
 }
 
-fn move_reason_to_notice(change: Str) {
-  refused = @last_refusal.take() else return
+fn announce_refusal(change: Str) {
+  refused = @last_refusal else return
+  if refused.is_announced { return }
+  @last_refusal = Refusal { ..refused, is_announced: true }
 
   // Later notices never push a warning out.
   toasts.show("{change} wasn't made. {reason(refused.fault)}", kind: :warning)
 }
 
 // A press enters what's in a field, so there may have been no time to read why that was refused.
-// Its reason is dropped only for another try at the same number.
+// Only another try at the same number needs no notice.
 pub fn move_on_to(setting: Setting?) {
   if @last_refusal?.field is some(field) and setting != field {
-    move_reason_to_notice("An earlier change")
+    announce_refusal("An earlier change")
   }
 }
 

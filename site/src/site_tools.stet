@@ -1,6 +1,7 @@
 // The buttons beside a site's name.
 import icons { Icon }
 import widgets/dialog
+import ./editor
 import ./game
 import ./rules/layout { Layout }
 import ./sharing { ShareChallengeButton }
@@ -14,9 +15,7 @@ pub view SiteTools() {
         "Copy to Yours"
       </button>
     } else if not game.is_editing {
-      <button class="small" on.click={game.start_editing()}>
-        <Icon name={icons.pencil}/>"Edit"
-      </button>
+      <button class="small" on.click={editor.begin()}><Icon name={icons.pencil}/>"Edit"</button>
     }
     if not game.is_editing { <ShareChallengeButton/> }
     if game.selected == :yours and not game.is_editing {
