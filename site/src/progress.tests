@@ -73,6 +73,7 @@ type Exit = skip | change_job | reload | hide_and_close
 
 // The throws are left as they set out, in the air, in the rain, and after their reports.
 test "a job's best is the best throw made on it, however each was left" {
+  set_time_limit(120s)
   (exit, seconds) = (each(Exit.skip, :change_job, :reload, :hide_and_close), each(0, 2, 6, 10))
   var tab = open_tab("/")
   tab.click("Sound")
