@@ -141,3 +141,108 @@ test "a tap that comes after some typing isn't the second half of a double tap" 
   tab.tap("Remove Sign 2")
   expect props(tab).size == 3
 }
+
+fn open_phone() -> Pointer {
+  Pointer { tab: helpers.open_device(390, 664, true), is_finger: true }
+}
+
+// Taps a spot, and after a gap taps again, that far from it.
+fn tap_twice(finger: Pointer, spot: Vector, gap: Duration = 200ms, slip: Vector = usual_slip) {
+  finger.click(spot)
+  wait(gap)
+  finger.click(spot + slip)
+}
+
+const usual_slip = Vector { x: 3.0, y: 2.0 }
+
+fn throw_button() -> Text { css("#throw") }
+
+fn is_in_flight(tab: BrowserTab) -> Bool {
+  tab.texts(throw_button()) == ["Skip"] and tab.count(css(".report")) == 0
+}
+
+// Whether the report is that of 45/65/0 on The Garden Path, with nothing in the air.
+fn shows_first_report(tab: BrowserTab) -> Bool {
+  tab.texts(throw_button()) == ["Throw"]
+    and tab.texts(css(".percent, dd.total")) == ["70% dry", "4.61 m"]
+}
+
+test "a double tap on Throw makes one throw, which plays through to its report" {
+  set_time_limit(120s)
+  (width, height, is_yours) = each(
+    (390, 664, false),
+    (390, 844, false),
+    (844, 390, false),
+    (1024, 768, false),
+    (390, 664, true),
+  )
+  tab = helpers.open_device(width, height, true)
+  if is_yours { helpers.choose_yours(tab) }
+  tap_twice(Pointer { tab, is_finger: true }, spot_on(tab, "Throw"))
+  expect is_in_flight(tab) and tab.count(css(".member")) == 1
+  tab.set_frame_rate(10)
+  wait(15s)
+  expect shows_first_report(tab)
+}
+
+test "a double tap on Skip shows the report, which stays" {
+  finger = open_phone()
+  finger.tab.tap("Throw")
+  wait(2s)
+  tap_twice(finger, spot_on(finger.tab, "Skip"))
+  expect shows_first_report(finger.tab)
+  wait(3s)
+  expect shows_first_report(finger.tab)
+}
+
+test "a double tap on Skip doesn't make the throw that was lined up during the flight" {
+  finger = open_phone()
+  tab = finger.tab
+  tab.tap("Throw")
+  helpers.aim(tab, 53, 77, 25)
+  wait(2s)
+  tap_twice(finger, spot_on(tab, "Skip"))
+  expect shows_first_report(tab)
+  tab.reload()
+  helpers.choose_job(tab, 1)
+  expect helpers.goals(tab).last() == "Best 70%" and readings(tab) == ["45°", "65%", "none"]
+}
+
+test "a double tap on Throw puts the report away, at the page's top or its foot" {
+  finger = open_phone()
+  tab = finger.tab
+  throw_and_skip(tab, 45, 65, 0)
+  helpers.scroll_down(tab, pixels: each(-2000.0, 2000.0))
+  tap_twice(finger, spot_on(tab, "Throw"))
+  expect is_in_flight(tab)
+}
+
+test "a tap on Skip counts unless it's within half a second and 24 pixels of the one on Throw" {
+  (gap, pixels, counts) = each((400ms, 20.0, false), (200ms, 100.0, true))
+  finger = open_phone()
+  tap_twice(finger, spot_on(finger.tab, "Throw"), gap: gap, slip: Vector { x: pixels })
+  expect if counts { shows_first_report(finger.tab) } else { is_in_flight(finger.tab) }
+}
+
+test "taps that are a second apart throw, skip and throw again" {
+  finger = open_phone()
+  spot = spot_on(finger.tab, "Throw")
+  tap_twice(finger, spot, gap: 1s, slip: Vector {})
+  expect shows_first_report(finger.tab)
+  wait(1s)
+  finger.click(spot)
+  expect is_in_flight(finger.tab)
+}
+
+test "a mouse's double click throws or skips once, and two quick presses of T do both" {
+  tab = helpers.open_device(1280, 800, false)
+  tab.double_click("Throw")
+  expect is_in_flight(tab)
+  wait(2s)
+  tab.double_click("Skip")
+  expect shows_first_report(tab)
+  tab.press("t")
+  expect is_in_flight(tab)
+  tab.press("t")
+  expect shows_first_report(tab)
+}
