@@ -1,5 +1,6 @@
 import test_tabs { BrowserTab, css, open_tab, wait }
 import ./helpers { Pointer, readings, spot_in_picture, spot_on, throw_and_skip }
+import ./rules/challenge_link { forged_with_posts, short_posts }
 import ./rules/geometry { Vector }
 
 with test_tabs
@@ -66,7 +67,9 @@ test "a press somewhere else works at once" {
 table Control  | label: Str {
   hint         | "Hint"
   next_job     | "Next job"
+  first_throw  | "Throw"
   throw        | "Throw"
+  skip         | "Skip"
   slider       | "Spin"
   low_aim      | ""
   high_aim     | ""
@@ -86,10 +89,11 @@ fn get_ready_for(tab: BrowserTab, control: Control) -> Vector {
   if control is :edit_site | :done | :add | :remove { helpers.choose_yours(tab) }
   match control {
     :hint | :next_job | :throw | :slider | :low_aim | :dismiss => throw_and_skip(tab, 45, 65, 0)
+    :skip => tab.click("Throw")
     :done | :add | :remove => tab.click("Edit")
     :back_to_work => tab.click("How to play")
     :agree | :decline => tab.click("Copy to Yours")
-    :high_aim | :edit_site | :help | :ask_to_copy => {}
+    :first_throw | :high_aim | :edit_site | :help | :ask_to_copy => {}
   }
 
   if control == :dismiss { tab.click("Hint") }
@@ -245,4 +249,52 @@ test "a mouse's double click throws or skips once, and two quick presses of T do
   expect is_in_flight(tab)
   tab.press("t")
   expect shows_first_report(tab)
+}
+
+fn shows_a_report(tab: BrowserTab) -> Bool {
+  tab.texts(throw_button()) == ["Throw"] and tab.count(css(".report")) == 1
+}
+
+// Where a first tap is from the button's middle, how soon the second comes, and how far from it.
+// They reach the limits of a double tap, and go from the button's icon, and over its edges.
+const double_taps = [
+  (Vector {}, 0ms, Vector {}),
+  (Vector {}, 490ms, Vector { x: 23.0 }),
+  (Vector { x: -28.0 }, 200ms, Vector { x: 16.0, y: 16.0 }),
+  (Vector { y: -20.0 }, 200ms, Vector { y: -23.0 }),
+]
+
+test "any double tap throws just once or skips just once, in any window, on any tab, at any scroll" {
+  set_time_limit(120s)
+  (width, height) = each((390, 664), (390, 844), (844, 390), (1024, 768))
+  tab = helpers.open_device(width, height, true)
+  tab.set_frame_rate(5)
+  tab.visit("/?challenge={forged_with_posts(short_posts(1))}")
+  helpers.choose_job(tab, each(1, 9, 10))
+  finger = Pointer { tab, is_finger: true }
+  for scroll in [-2000.0, 2000.0] {
+    for (start, gap, slip) in double_taps {
+      helpers.scroll_down(tab, pixels: scroll)
+      tap_twice(finger, spot_on(tab, "Throw") + start, gap: gap, slip: slip)
+      expect is_in_flight(tab)
+      helpers.scroll_down(tab, pixels: scroll)
+      tap_twice(finger, spot_on(tab, "Skip") + start, gap: gap, slip: slip)
+      expect shows_a_report(tab)
+    }
+  }
+
+  expect readings(tab) == ["45°", "65%", "none"]
+}
+
+test "a tap that's just too late or too far to be a second one counts, on Skip and on Throw" {
+  (gap, pixels) = each((510ms, 0.0), (0ms, 25.0), (200ms, -25.0))
+  finger = open_phone()
+  spot = spot_on(finger.tab, "Throw")
+  tap_twice(finger, spot, gap: gap, slip: Vector { x: pixels })
+  expect shows_first_report(finger.tab)
+  wait(1s)
+  finger.click(spot)
+  wait(1s)
+  tap_twice(finger, spot, gap: gap, slip: Vector { x: pixels })
+  expect is_in_flight(finger.tab) and finger.tab.count(css(".member")) == 1
 }
