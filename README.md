@@ -47,8 +47,9 @@ The brief is SPEC.md. Where it's silent, this page has decided:
 - A drag that the browser cancels, as it does for a pinch, puts back the aim, and the report if
   there was one. Changing jobs ends a drag.
 - The second click of a double click or tap is ignored if the first brought something else under
-  the pointer, or moved the picture. A second tap is one within half a second and 24 pixels. Quick
-  presses on something that stays as it was, such as a field's arrows, all count.
+  the pointer, or moved the picture. Throw becoming Skip counts as something else, and so does Skip
+  becoming Throw. A second tap is one within half a second and 24 pixels. Quick presses on something
+  that stays as it was, such as a field's arrows, all count.
 - The help always opens at its heading.
 - A throw from a friend's link earns its stars.
 - The chart marks a shut umbrella as a dive if it was flung level or downward, whatever it then hit,
@@ -217,7 +218,9 @@ Other tests check that:
 - So do editing by mouse, finger and keys, copying, challenges and their links, and the counts at
   the picture's edges. Damage to what's saved for Yours or a challenge leaves the jobs' bests alone.
 - The picture stays still during a drag on a scrolled page, and each dialog opens at its heading.
-- A double click or tap leaves the page as a single one does, on sixteen things that can be pressed.
+- A double click or tap leaves the page as a single one does, on seventeen things that can be
+  pressed. One on Throw only throws, and one on Skip only skips, in four sizes of window, on a job,
+  Yours and a challenge, and at the page's top and foot. A tap just later or further away counts.
 - A refused number's reason stays in view after eight kinds of press, and each still does its job.
 - On a no-spin challenge, neither the aim nor the last throw has spin. That's checked after every
   event of every page test, which aim by slider, keys, drag and Hint, and at random.

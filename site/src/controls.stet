@@ -1,5 +1,6 @@
 // The sliders that aim a throw, and the button that makes it.
 import icons { Icon }
+import ./double_clicks
 import ./game
 import ./rules/throw { Throw }
 
@@ -37,6 +38,7 @@ pub view Controls() {
       class="throw"
       class.primary={not game.is_playing}
       autofocus
+      data-stands-for={if game.is_playing { "skip" } else { "throw" }}
       on.click={ignore_second_click(event)}
     >
       if game.is_playing {
@@ -50,9 +52,10 @@ pub view Controls() {
   </form>
 }
 
-// Otherwise a double click would throw, and then skip the whole show.
+// A mouse's run of clicks counts once, however long it goes on. Taps are left to double_clicks,
+// since each browser has its own idea of which ones make a run.
 fn ignore_second_click(event: PointerEvent) {
-  if event.click_count > 1 { event.prevent_default() }
+  if double_clicks.is_mouse and event.click_count > 1 { event.prevent_default() }
 }
 
 view Slider(

@@ -1,9 +1,9 @@
 // Keeps the second press of a double click off whatever the first one brought under the pointer.
 // Stet does that for a button that's new, but not for the picture, a slider or the focus.
 //
-// Some elements can stay under the pointer and come to mean something else, as a prop's ✕ and the
-// picture can. Those give their meaning in `data-stands-for`, and are new if that or their place
-// is.
+// Some elements can stay under the pointer and come to mean something else, as Throw, a prop's ✕
+// and the picture can. Those give their meaning in `data-stands-for`, and are new if that or their
+// place is.
 import browser
 import page { Rect }
 import ./rules/geometry { Vector }
@@ -18,7 +18,9 @@ data Press { target: Target, spot: Vector }
 
 var first: Press? = none
 var is_on_something_new = false
-var is_mouse = false
+
+// Whether the latest press was a mouse's, and not a finger's or a pen's.
+pub var is_mouse = false
 
 // Whether the latest press is to be ignored.
 pub var is_stray = false
