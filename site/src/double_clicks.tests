@@ -1,4 +1,4 @@
-import test_tabs { BrowserTab, css, open_tab, wait }
+import test_tabs { BrowserTab, becomes_true, css, open_tab, wait }
 import ./helpers { Pointer, readings, spot_in_picture, spot_on, throw_and_skip }
 import ./rules/challenge_link { forged_with_posts, short_posts }
 import ./rules/geometry { Vector }
@@ -297,4 +297,22 @@ test "a tap that's just too late or too far to be a second one counts, on Skip a
   wait(1s)
   tap_twice(finger, spot, gap: gap, slip: Vector { x: pixels })
   expect is_in_flight(finger.tab) and finger.tab.count(css(".member")) == 1
+}
+
+test "a double tap on Skip throws nothing, even if the rain ends under its first tap" {
+  finger = open_phone()
+  tab = finger.tab
+  tab.tap("Throw")
+  helpers.aim(tab, 53, 77, 25)
+  spot = spot_on(tab, "Skip")
+  expect becomes_true(15s, () => tab.count(css(".raining")) == 1)
+  wait(2100ms)
+  expect is_in_flight(tab)
+  finger.press(spot)
+  wait(120ms)
+  expect shows_first_report(tab)
+  finger.release()
+  wait(200ms)
+  finger.click(spot + usual_slip)
+  expect shows_first_report(tab) and helpers.goals(tab).last() == "Best 70%"
 }
