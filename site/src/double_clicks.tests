@@ -316,3 +316,24 @@ test "a double tap on Skip throws nothing, even if the rain ends under its first
   finger.click(spot + usual_slip)
   expect shows_first_report(tab) and helpers.goals(tab).last() == "Best 70%"
 }
+
+test "a tap or a double tap does what the button said as the finger came down, or nothing" {
+  (label, is_overtaken, is_double) = (each("Throw", "Skip"), each(false, true), each(false, true))
+  finger = open_phone()
+  tab = finger.tab
+  if label == "Skip" { tab.click("Throw") }
+  wait(1s)
+  spot = spot_on(tab, label)
+  finger.press(spot)
+  wait(100ms)
+  if is_overtaken { tab.press("t") }
+  finger.release()
+  wait(200ms)
+  if is_double { finger.click(spot + usual_slip) }
+  expect if label == "Skip" { shows_first_report(tab) } else { is_in_flight(tab) }
+
+  // The next tap is a new one, whatever became of these.
+  wait(1s)
+  finger.click(spot)
+  expect if label == "Skip" { is_in_flight(tab) } else { shows_first_report(tab) }
+}
