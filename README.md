@@ -50,6 +50,8 @@ The brief is SPEC.md. Where it's silent, this page has decided:
   the pointer, or moved the picture. Throw becoming Skip counts as something else, and so does Skip
   becoming Throw. A second tap is one within half a second and 24 pixels. Quick presses on something
   that stays as it was, such as a field's arrows, all count.
+- A tap is also ignored if its button comes to mean something else before the finger lifts, as Skip
+  does when the rain ends.
 - The help always opens at its heading.
 - A throw from a friend's link earns its stars.
 - The chart marks a shut umbrella as a dive if it was flung level or downward, whatever it then hit,
@@ -221,6 +223,7 @@ Other tests check that:
 - A double click or tap leaves the page as a single one does, on seventeen things that can be
   pressed. One on Throw only throws, and one on Skip only skips, in four sizes of window, on a job,
   Yours and a challenge, and at the page's top and foot. A tap just later or further away counts.
+  One on Skip throws nothing even if the rain ends under it.
 - A refused number's reason stays in view after eight kinds of press, and each still does its job.
 - On a no-spin challenge, neither the aim nor the last throw has spin. That's checked after every
   event of every page test, which aim by slider, keys, drag and Hint, and at random.
@@ -235,8 +238,9 @@ kept under "best-throws.unread". In the same way, a saved site is checked agains
 read. If it fails, Yours starts afresh or the challenge goes, and nothing else is touched.
 
 It isn't proved that working out a throw always ends, or that it never panics. Nothing checks how
-the sounds sound, or that shut umbrellas stand out. That a drag stops the camera, and that a slow
-double click is caught too, were only tried by hand.
+the sounds sound, or that shut umbrellas stand out. That a drag stops the camera, that a slow
+double click is caught too, and that a late tap on Skip counts even if the browser calls it one of a
+run, were only tried by hand.
 
 ## The code
 

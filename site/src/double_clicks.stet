@@ -47,6 +47,11 @@ fn Target.is_same_as(self, other: Target) -> Bool {
   @element.is_same_node(other.element) and @meaning == other.meaning
 }
 
+fn Target.has_become_another_button(self) -> Bool {
+  (stood_for, _) = @meaning else return false
+  @element.matches("button") and @element.get_attribute("data-stands-for") != stood_for
+}
+
 fn spot_of(event: browser.PointerEvent) -> Vector {
   Vector { x: event.client_x, y: event.client_y }
 }
@@ -83,8 +88,14 @@ fn touch(event: TouchEvent) {
 }
 
 fn mouse_down(event: MouseEvent) {
-  // Only now does the browser count a mouse's clicks, at the speed that its owner has chosen.
-  if @is_mouse { @is_stray = @is_on_something_new and event.detail > 1 }
+  if @is_mouse {
+    // Only now does the browser count a mouse's clicks, at the speed that its owner has chosen.
+    @is_stray = @is_on_something_new and event.detail > 1
+  } else if @first is some(tap) and tap.target.has_become_another_button() {
+    // A finger has lifted by now, and Skip may have become Throw under it, as the rain ended.
+    @is_stray = true
+  }
+
   if @is_stray { event.prevent_default() }
 }
 
