@@ -1,4 +1,5 @@
-import test_tabs { BrowserTab, css, open_blank_tab, open_tab, wait }
+import test_tabs { css, open_tab, wait }
+import ./devices { Device, open_on }
 import ./helpers { choose_job, throw_and_skip }
 import ./rules/challenge_link { forged_with_posts, short_posts }
 
@@ -44,7 +45,7 @@ const windows = [
 
 test "in any window, a notice covers none of the controls" {
   (width, height) = windows[each(0..windows.size)]
-  tab = open_window(width, height, "/?throw=detour_60_83_-20")
+  tab = open_on(Device { width, height }, address: "/?throw=detour_60_83_-20")
   wait(1s)
   notice = tab.bounding_box(css(".toast"))
   expect 0.0 <= notice.y and notice.y + notice.height <= F64(height)
@@ -53,21 +54,14 @@ test "in any window, a notice covers none of the controls" {
   }
 }
 
-fn open_window(width: Int, height: Int, address: Str) -> BrowserTab {
-  tab = open_blank_tab()
-  tab.resize(width, height)
-  tab.visit(address)
-  tab
-}
-
 test "on a phone that's on its side, the picture doesn't fill the window" {
-  expect open_window(667, 320, "/").bounding_box(css(".stage")).height < 320.0
+  expect open_on(Device { width: 667, height: 320 }).bounding_box(css(".stage")).height < 320.0
 }
 
 // A finger can't scroll the page by the picture, so it also needs what's left of the window.
 test "in any window, the whole picture and Throw can be seen together" {
   (width, height) = windows[each(0..windows.size)]
-  tab = open_window(width, height, "/")
+  tab = open_on(Device { width, height })
   (picture, throw) = (tab.bounding_box(css(".stage")), tab.bounding_box(css("#throw")))
   expect throw.y + throw.height - picture.y <= F64(height)
   expect not tab.overflows_horizontally(css("html"))
@@ -75,7 +69,10 @@ test "in any window, the whole picture and Throw can be seen together" {
 
 test "in any window, a challenge and the editor fit, and the notices cover none of the controls" {
   (width, height) = windows[each(0..windows.size)]
-  tab = open_window(width, height, "/?challenge={forged_with_posts(short_posts(6))}")
+  tab = open_on(
+    Device { width, height },
+    address: "/?challenge={forged_with_posts(short_posts(6))}",
+  )
   tab.click("Share")
   wait(1s)
   notice = tab.bounding_box(css(".toast"))
@@ -94,7 +91,7 @@ test "in any window, a challenge and the editor fit, and the notices cover none 
 
 test "in any window, No spin is beside Share, and clear of the notices" {
   (width, height) = windows[each(0..windows.size)]
-  tab = open_window(width, height, "/")
+  tab = open_on(Device { width, height })
   helpers.choose_yours(tab)
   throw_and_skip(tab, 53, 77, 25)
   tab.click("No spin")
@@ -119,7 +116,7 @@ test "nothing that a person does at random from the editor breaks the page" {
 
 test "in any window, each dialog opens with its heading in view" {
   (width, height) = windows[each(0..windows.size)]
-  tab = open_window(width, height, "/")
+  tab = open_on(Device { width, height })
   for opener in ["How to play", "Copy to Yours"] {
     tab.click(opener)
     (box, heading) = (tab.bounding_box(css("dialog")), tab.bounding_box(css("dialog h2")))

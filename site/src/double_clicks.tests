@@ -1,21 +1,15 @@
 import test_tabs { BrowserTab, becomes_true, css, open_tab, wait }
-import ./helpers { Pointer, readings, spot_in_picture, spot_on, throw_and_skip }
+import ./devices { desktop, open_on, phone, sideways_phone, tablet, tall_phone }
+import ./helpers { Pointer, open_editor, readings, spot_in_picture, spot_on, throw_and_skip }
 import ./rules/challenge_link { forged_with_posts, short_posts }
 import ./rules/geometry { Vector }
 
 with test_tabs
 
-fn edit_job_8(tab: BrowserTab) {
-  helpers.choose_job(tab, 8)
-  helpers.copy_to_yours(tab)
-  tab.click("Edit")
-}
-
 fn props(tab: BrowserTab) -> List<Text> { helpers.site(tab)[5..] }
 
 test "a double click on a prop's ✕ removes just that prop" {
-  tab = open_tab("/")
-  edit_job_8(tab)
+  tab = open_editor(:job_8)
   before = props(tab)
   Pointer { tab, is_finger: each(false, true) }.double_click(spot_on(tab, "Remove Post 2"))
   left = props(tab)
@@ -27,8 +21,7 @@ test "a double click on a prop's ✕ removes just that prop" {
 }
 
 test "two clicks on a ✕ that are a second apart remove two props" {
-  tab = open_tab("/")
-  edit_job_8(tab)
+  tab = open_editor(:job_8)
   (pointer, spot) = (Pointer { tab, is_finger: each(false, true) }, spot_on(tab, "Remove Post 2"))
   pointer.click(spot)
   wait(1s)
@@ -108,12 +101,12 @@ fn get_ready_for(tab: BrowserTab, control: Control) -> Vector {
 
 test "a double click or a double tap leaves the page and its focus just as a single one does" {
   set_time_limit(120s)
-  (width, height, is_finger) = each((1280, 800, false), (390, 664, true))
+  device = each(desktop, phone)
   control = Control.all[each(0..Control.all.size)]
   var pages = List<(Text, Text?)>()
   for is_double in [false, true] {
-    tab = helpers.open_device(width, height, is_finger, browser: "{is_double}")
-    (pointer, spot) = (Pointer { tab, is_finger }, get_ready_for(tab, control))
+    tab = open_on(device, browser: "{is_double}")
+    (pointer, spot) = (Pointer { tab, is_finger: device.has_touch }, get_ready_for(tab, control))
     if is_double { pointer.double_click(spot) } else { pointer.click(spot) }
     pages.push((tab.screen(), tab.attribute(css(":focus"), "id")))
     tab.close()
@@ -138,16 +131,11 @@ test "quick presses all count on something that the first one left as it was" {
 }
 
 test "a tap that comes after some typing isn't the second half of a double tap" {
-  tab = helpers.open_device(390, 664, true)
-  edit_job_8(tab)
+  tab = open_editor(:job_8, device: phone)
   tab.tap("Remove Post 2")
   tab.press("shift")
   tab.tap("Remove Sign 2")
   expect props(tab).size == 3
-}
-
-fn open_phone() -> Pointer {
-  Pointer { tab: helpers.open_device(390, 664, true), is_finger: true }
 }
 
 // Taps a spot, and after a gap taps again, that far from it.
@@ -173,14 +161,14 @@ fn shows_first_report(tab: BrowserTab) -> Bool {
 
 test "a double tap on Throw makes one throw, which plays through to its report" {
   set_time_limit(120s)
-  (width, height, is_yours) = each(
-    (390, 664, false),
-    (390, 844, false),
-    (844, 390, false),
-    (1024, 768, false),
-    (390, 664, true),
+  (device, is_yours) = each(
+    (phone, false),
+    (tall_phone, false),
+    (sideways_phone, false),
+    (tablet, false),
+    (phone, true),
   )
-  tab = helpers.open_device(width, height, true)
+  tab = open_on(device)
   if is_yours { helpers.choose_yours(tab) }
   tap_twice(Pointer { tab, is_finger: true }, spot_on(tab, "Throw"))
   expect is_in_flight(tab) and tab.count(css(".member")) == 1
@@ -190,18 +178,19 @@ test "a double tap on Throw makes one throw, which plays through to its report" 
 }
 
 test "a double tap on Skip shows the report, which stays" {
-  finger = open_phone()
-  finger.tab.tap("Throw")
+  tab = open_on(phone)
+  finger = Pointer { tab, is_finger: true }
+  tab.tap("Throw")
   wait(2s)
-  tap_twice(finger, spot_on(finger.tab, "Skip"))
-  expect shows_first_report(finger.tab)
+  tap_twice(finger, spot_on(tab, "Skip"))
+  expect shows_first_report(tab)
   wait(3s)
-  expect shows_first_report(finger.tab)
+  expect shows_first_report(tab)
 }
 
 test "a double tap on Skip doesn't make the throw that was lined up during the flight" {
-  finger = open_phone()
-  tab = finger.tab
+  tab = open_on(phone)
+  finger = Pointer { tab, is_finger: true }
   tab.tap("Throw")
   helpers.aim(tab, 53, 77, 25)
   wait(2s)
@@ -213,8 +202,8 @@ test "a double tap on Skip doesn't make the throw that was lined up during the f
 }
 
 test "a double tap on Throw puts the report away, at the page's top or its foot" {
-  finger = open_phone()
-  tab = finger.tab
+  tab = open_on(phone)
+  finger = Pointer { tab, is_finger: true }
   throw_and_skip(tab, 45, 65, 0)
   helpers.scroll_down(tab, pixels: each(-2000.0, 2000.0))
   tap_twice(finger, spot_on(tab, "Throw"))
@@ -223,23 +212,25 @@ test "a double tap on Throw puts the report away, at the page's top or its foot"
 
 test "a tap on Skip counts unless it's within half a second and 24 pixels of the one on Throw" {
   (gap, pixels, counts) = each((400ms, 20.0, false), (200ms, 100.0, true))
-  finger = open_phone()
-  tap_twice(finger, spot_on(finger.tab, "Throw"), gap: gap, slip: Vector { x: pixels })
-  expect if counts { shows_first_report(finger.tab) } else { is_in_flight(finger.tab) }
+  tab = open_on(phone)
+  finger = Pointer { tab, is_finger: true }
+  tap_twice(finger, spot_on(tab, "Throw"), gap: gap, slip: Vector { x: pixels })
+  expect if counts { shows_first_report(tab) } else { is_in_flight(tab) }
 }
 
 test "taps that are a second apart throw, skip and throw again" {
-  finger = open_phone()
-  spot = spot_on(finger.tab, "Throw")
+  tab = open_on(phone)
+  finger = Pointer { tab, is_finger: true }
+  spot = spot_on(tab, "Throw")
   tap_twice(finger, spot, gap: 1s, slip: Vector {})
-  expect shows_first_report(finger.tab)
+  expect shows_first_report(tab)
   wait(1s)
   finger.click(spot)
-  expect is_in_flight(finger.tab)
+  expect is_in_flight(tab)
 }
 
 test "a mouse's double click throws or skips once, and two quick presses of T do both" {
-  tab = helpers.open_device(1280, 800, false)
+  tab = open_on(desktop)
   tab.double_click("Throw")
   expect is_in_flight(tab)
   wait(2s)
@@ -266,8 +257,7 @@ const double_taps = [
 
 test "any double tap throws just once or skips just once, in any window, on any tab, at any scroll" {
   set_time_limit(120s)
-  (width, height) = each((390, 664), (390, 844), (844, 390), (1024, 768))
-  tab = helpers.open_device(width, height, true)
+  tab = open_on(each(phone, tall_phone, sideways_phone, tablet))
   tab.set_frame_rate(5)
   tab.visit("/?challenge={forged_with_posts(short_posts(1))}")
   helpers.choose_job(tab, each(1, 9, 10))
@@ -288,20 +278,21 @@ test "any double tap throws just once or skips just once, in any window, on any 
 
 test "a tap that's just too late or too far to be a second one counts, on Skip and on Throw" {
   (gap, pixels) = each((510ms, 0.0), (0ms, 25.0), (200ms, -25.0))
-  finger = open_phone()
-  spot = spot_on(finger.tab, "Throw")
+  tab = open_on(phone)
+  finger = Pointer { tab, is_finger: true }
+  spot = spot_on(tab, "Throw")
   tap_twice(finger, spot, gap: gap, slip: Vector { x: pixels })
-  expect shows_first_report(finger.tab)
+  expect shows_first_report(tab)
   wait(1s)
   finger.click(spot)
   wait(1s)
   tap_twice(finger, spot, gap: gap, slip: Vector { x: pixels })
-  expect is_in_flight(finger.tab) and finger.tab.count(css(".member")) == 1
+  expect is_in_flight(tab) and tab.count(css(".member")) == 1
 }
 
 test "a double tap on Skip throws nothing, even if the rain ends under its first tap" {
-  finger = open_phone()
-  tab = finger.tab
+  tab = open_on(phone)
+  finger = Pointer { tab, is_finger: true }
   tab.tap("Throw")
   helpers.aim(tab, 53, 77, 25)
   spot = spot_on(tab, "Skip")
@@ -319,8 +310,8 @@ test "a double tap on Skip throws nothing, even if the rain ends under its first
 
 test "a tap or a double tap does what the button said as the finger came down, or nothing" {
   (label, is_overtaken, is_double) = (each("Throw", "Skip"), each(false, true), each(false, true))
-  finger = open_phone()
-  tab = finger.tab
+  tab = open_on(phone)
+  finger = Pointer { tab, is_finger: true }
   if label == "Skip" { tab.click("Throw") }
   wait(1s)
   spot = spot_on(tab, label)

@@ -1,17 +1,11 @@
 import test_tabs { BrowserTab, css, open_tab, role, wait }
-import ./helpers { add_prop, at_par, enter, goals, lamp_and_barrow, no_par, site, throw_and_skip }
+import ./helpers {
+  add_prop, at_par, enter, goals, lamp_and_barrow, no_par, open_editor, site, throw_and_skip,
+}
 
 with test_tabs
 
 fn dry(tab: BrowserTab) -> List<Text> { tab.texts(css(".percent, .report dd.total")) }
-
-fn edit_a_proved_site() -> BrowserTab {
-  tab = open_tab("/")
-  helpers.lay_out_lamp_and_barrow(tab)
-  throw_and_skip(tab, 50, 80, 0)
-  tab.click("Edit")
-  tab
-}
 
 test "a site that's laid out by numbers gets its goals from the best throw, and survives a reload" {
   tab = open_tab("/")
@@ -29,7 +23,7 @@ test "a site that's laid out by numbers gets its goals from the best throw, and 
 }
 
 test "a change clears the goals, the best and the last throw, and keeps the aim" {
-  tab = edit_a_proved_site()
+  tab = open_editor(:proved)
   enter(tab, "Path from, m", "6.0")
   expect goals(tab) == at_par and tab.count(css(".member")) == 15
   add_prop(tab, "Post", "7", height: "6.5")
@@ -49,7 +43,7 @@ test "a prop that would touch another is refused, which leaves the par" {
     ("Lamp", ("4", "1"), ("4", "1.3"), "The lamp would touch the truck."),
   )
 
-  tab = edit_a_proved_site()
+  tab = open_editor(:proved)
   add_prop(tab, kind, refused.0, height: if kind == "Barrow" { none } else { some(refused.1) })
   expect helpers.refusal(tab) == why and site(tab) == lamp_and_barrow and goals(tab) == at_par
   add_prop(tab, kind, allowed.0, height: if kind == "Barrow" { none } else { some(allowed.1) })
@@ -57,7 +51,7 @@ test "a prop that would touch another is refused, which leaves the par" {
 }
 
 test "a number that breaks a limit is refused with its reason, and its field is put back" {
-  tab = edit_a_proved_site()
+  tab = open_editor(:proved)
   tries = [
     ("Path to, m", "8.9", "The path has to end at least 3.00 m past its start."),
     ("Path from, m", "3.9", "The path has to lie between 4.00 m and 16.50 m."),
@@ -78,14 +72,14 @@ test "a number that breaks a limit is refused with its reason, and its field is 
 }
 
 test "a number that's refused as Done is pressed still gets its reason" {
-  tab = edit_a_proved_site()
+  tab = open_editor(:proved)
   tab.type("Generations", "0")
   tab.click("Done")
   expect tab.has_text(css(".toast"), "one to five generations") and goals(tab) == at_par
 }
 
 test "Add doesn't fall back on an earlier place if what's typed can't be read" {
-  tab = edit_a_proved_site()
+  tab = open_editor(:proved)
   for place in ["9.205", "", "9.25"] {
     add_prop(tab, "Barrow", place)
     expect site(tab) == lamp_and_barrow and goals(tab) == at_par
@@ -96,15 +90,13 @@ test "Add doesn't fall back on an earlier place if what's typed can't be read" {
 }
 
 test "Add finds room for a prop, until there are eight" {
-  tab = edit_a_proved_site()
+  tab = open_editor(:proved)
   for _ in 0..7 { tab.click("Add") }
   expect tab.count(css(".barrow")) == 7 and helpers.refusal(tab) == "There's room for only 8 props."
 }
 
 test "a par has to score 20%" {
-  tab = open_tab("/")
-  helpers.choose_yours(tab)
-  tab.click("Edit")
+  tab = open_editor(:garden)
   tab.click("Remove Post 1")
   tab.click("Remove Barrow 1")
   for (field, text) in [
@@ -144,7 +136,7 @@ test "while editing, nothing aims or throws, and a throw that was in the air sti
 }
 
 test "choosing another tab ends the editing" {
-  tab = edit_a_proved_site()
+  tab = open_editor(:proved)
   helpers.choose_job(tab, 1)
   expect tab.is_visible("Throw") and not tab.is_visible("Done")
 }

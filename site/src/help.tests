@@ -1,5 +1,5 @@
 import test_tabs { BrowserTab, css, wait }
-import ./helpers
+import ./devices { Device, open_on, phone, sideways_phone }
 
 with test_tabs
 
@@ -9,8 +9,7 @@ fn is_heading_in_view(tab: BrowserTab) -> Bool {
 }
 
 test "in a short window, the help opens at its heading every time" {
-  (width, height, is_phone) = each((390, 664, true), (844, 390, true), (1366, 657, false))
-  tab = helpers.open_device(width, height, is_phone)
+  tab = open_on(each(phone, sideways_phone, Device { width: 1366, height: 657 }))
   tab.click("How to play")
   expect tab.texts(css("dialog h2")) == ["One very odd umbrella"] and is_heading_in_view(tab)
   tab.scroll_by(css("dialog"), 0.0, 2000.0)

@@ -1,14 +1,7 @@
 // Steps and readings that the page tests share.
-import test_tabs { BrowserTab, css, open_blank_tab, wait }
+import test_tabs { BrowserTab, css, wait }
+import ./devices { Device, desktop, open_on }
 import ./rules/geometry { Vector }
-
-pub fn open_device(width: Int, height: Int, is_phone: Bool, browser: Str = "tab") -> BrowserTab {
-  tab = open_blank_tab(browser: browser)
-  if is_phone { tab.add_touch_screen() }
-  tab.resize(width, height)
-  tab.visit("/")
-  tab
-}
 
 // Scrolls the page down, by default to its foot.
 pub fn scroll_down(tab: BrowserTab, pixels: F64 = 2000.0) {
@@ -129,6 +122,33 @@ pub const lamp_and_barrow: List<Text> = [
 
 // Its goals and best on Yours, after 50/80/0.
 pub const at_par: List<Text> = ["★ 48%", "★★ 64%", "★★★ 79%", "Best 79%"]
+
+// `proved` is the lamp and the barrow, with 50/80/0 as its par. `full` is Job 8 with three more
+// props, so that a phone has to scroll between the picture, the reason and Add.
+pub type SiteToEdit = garden | job_8 | full | proved
+
+// Opens the page, puts a site on Yours, and presses Edit.
+pub fn open_editor(start: SiteToEdit, device: Device = desktop) -> BrowserTab {
+  tab = open_on(device)
+  match start {
+    :garden => choose_yours(tab)
+    :job_8 | :full => {
+      choose_job(tab, 8)
+      copy_to_yours(tab)
+    }
+    :proved => {
+      lay_out_lamp_and_barrow(tab)
+      throw_and_skip(tab, 50, 80, 0)
+    }
+  }
+
+  tab.click("Edit")
+  if start == :full {
+    for _ in 0..3 { tab.click("Add") }
+  }
+
+  tab
+}
 
 pub fn goals(tab: BrowserTab) -> List<Text> { tab.texts(css(".goals li")) }
 

@@ -1,5 +1,6 @@
 // Challenges with no spin, on the site with the lamp and the barrow.
-import test_tabs { BrowserTab, css, open_blank_tab, open_tab, role, wait }
+import test_tabs { BrowserTab, css, open_tab, role, wait }
+import ./devices { open_on, touch_screen }
 import ./helpers {
   at_par, choose_challenge, choose_yours, goals, readings, share, stars, throw_and_skip,
 }
@@ -217,9 +218,7 @@ test "the help explains No spin" {
 }
 
 test "a drag gives no spin, nor does canceling one that began while there was some" {
-  first = open_blank_tab()
-  first.add_touch_screen()
-  first.visit(ordinary_link)
+  first = open_on(touch_screen, address: ordinary_link)
   helpers.aim(first, 45, 65, 25)
   picture = role(:img, "The building site")
   first.finger_down(picture, 500.0, -600.0)

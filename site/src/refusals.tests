@@ -1,23 +1,17 @@
 import test_tabs { BrowserTab, css, wait }
-import ./helpers { Pointer, site, spot_in_picture }
+import ./devices { Device, desktop, phone, sideways_phone }
+import ./helpers { Pointer, open_editor, site, spot_in_picture }
 
 with test_tabs
 
 const path_reason = "The path has to lie between 4.00 m and 16.50 m."
 
-fn edit_yours(width: Int, height: Int, is_phone: Bool) -> BrowserTab {
-  tab = helpers.open_device(width, height, is_phone)
-  helpers.choose_yours(tab)
-  tab.click("Edit")
-  tab
-}
-
 fn press(tab: BrowserTab, target: Str, is_phone: Bool) {
   if is_phone { tab.tap(target) } else { tab.click(target) }
 }
 
-// Whether all of a reason can be read, in a notice or in the editor, in a window that's this high.
-fn is_in_view(tab: BrowserTab, reason: Str, height: Int) -> Bool {
+// Whether all of a reason can be read, in a notice or in the editor, in this device's window.
+fn is_in_view(tab: BrowserTab, reason: Str, device: Device) -> Bool {
   (notice, line) = (css(".toast", showing: reason), css(".refusal", showing: reason))
   is_in_notice = tab.count(notice) > 0
   if not is_in_notice and (tab.count(line) == 0 or tab.count(css("dialog")) > 0) { return false }
@@ -25,36 +19,37 @@ fn is_in_view(tab: BrowserTab, reason: Str, height: Int) -> Bool {
   is_covered = not is_in_notice
     and tab.count(css(".toast")) > 0
     and tab.bounding_boxes(css(".toast")).any(it => it.overlaps(box))
-  not is_covered and 0.0 <= box.y and box.y + box.height <= F64(height)
+  not is_covered and 0.0 <= box.y and box.y + box.height <= F64(device.height)
 }
 
 test "a number that's refused as Add, a ✕ or a tab is pressed still gets its reason" {
   set_time_limit(120s)
-  (width, height, is_phone) = each((1280, 800, false), (390, 664, true))
+  device = each(desktop, phone)
   (next, title, props) = each(
     ("Add", "Your Site", 3),
     ("Remove Post 1", "Your Site", 1),
     (css("[role=tab]:nth-child(2)"), "The School Run", 0),
   )
 
-  tab = edit_yours(width, height, is_phone)
+  tab = open_editor(:garden, device: device)
   tab.type("Path to, m", "17")
-  press(tab, next, is_phone)
+  press(tab, next, device.has_touch)
   wait(3s)
-  expect is_in_view(tab, path_reason, height)
+  expect is_in_view(tab, path_reason, device)
   expect tab.texts(css(".briefing h2")) == [title] and tab.count(css(".prop button.ghost")) == props
   helpers.choose_yours(tab)
   expect site(tab)[0] == "6.50 m of path"
 }
 
 test "if the next press is refused too, both reasons are given" {
-  tab = edit_yours(1280, 800, false)
+  tab = open_editor(:garden)
   before = site(tab)
   tab.type("New prop's place", "14")
   tab.type("Path to, m", "17")
   tab.click("Add")
   expect site(tab) == before
-  expect is_in_view(tab, path_reason, 800) and is_in_view(tab, "Two barrows would touch.", 800)
+  expect is_in_view(tab, path_reason, desktop)
+    and is_in_view(tab, "Two barrows would touch.", desktop)
   helpers.enter(tab, "Path to, m", "16")
   wait(10s)
   tab.click("Done")
@@ -62,7 +57,7 @@ test "if the next press is refused too, both reasons are given" {
 }
 
 test "a number that's been put right brings no notice" {
-  tab = edit_yours(1280, 800, false)
+  tab = open_editor(:garden)
   helpers.enter(tab, "Path to, m", "17")
   tab.type("Path to, m", "16")
   tab.click("Done")
@@ -78,48 +73,33 @@ fn drag_path_start(tab: BrowserTab, to: F64, is_phone: Bool) {
   pointer.release()
 }
 
-// With eight props, a phone has to scroll between the picture, the reason and Add.
-fn edit_a_full_site(width: Int, height: Int, is_phone: Bool) -> BrowserTab {
-  tab = helpers.open_device(width, height, is_phone)
-  helpers.choose_job(tab, 8)
-  helpers.copy_to_yours(tab)
-  tab.click("Edit")
-  for _ in 0..3 { tab.click("Add") }
-  tab
-}
-
 test "whatever is pressed next does its job, and leaves the reason in view for as long as Done does" {
   set_time_limit(120s)
-  (width, height, is_phone, is_entered) = each(
-    (1280, 800, false, false),
-    (1280, 800, false, true),
-    (390, 664, true, false),
-    (844, 390, true, true),
-  )
-
+  (device, is_entered) =
+    each((desktop, false), (desktop, true), (phone, false), (sideways_phone, true))
   next = Next.all[each(0..Next.all.size)]
-  tab = edit_a_full_site(width, height, is_phone)
+  tab = open_editor(:full, device: device)
   tab.type("Path to, m", "17")
   if is_entered or next == :knob { tab.press_in("Path to, m", "enter") }
   match next {
-    :refused_add => press(tab, "Add", is_phone)
-    :remove => press(tab, "Remove Post 2", is_phone)
-    :other_tab => press(tab, css("[role=tab]:nth-child(2)"), is_phone)
-    :done => press(tab, "Done", is_phone)
-    :help => press(tab, "How to play", is_phone)
-    :sound => press(tab, "Sound", is_phone)
+    :refused_add => press(tab, "Add", device.has_touch)
+    :remove => press(tab, "Remove Post 2", device.has_touch)
+    :other_tab => press(tab, css("[role=tab]:nth-child(2)"), device.has_touch)
+    :done => press(tab, "Done", device.has_touch)
+    :help => press(tab, "How to play", device.has_touch)
+    :sound => press(tab, "Sound", device.has_touch)
     :other_number => tab.press_in("Wind, m/s", "up")
     :knob => {
       tab.hover(css(".stage"))
-      drag_path_start(tab, 500.0, is_phone)
+      drag_path_start(tab, 500.0, device.has_touch)
     }
   }
 
   wait(4500ms)
-  expect is_in_view(tab, path_reason, height)
+  expect is_in_view(tab, path_reason, device)
     and tab.count(css(".toast", showing: path_reason)) <= 1
   expect match next {
-    :refused_add => is_in_view(tab, "There's room for only 8 props.", height)
+    :refused_add => is_in_view(tab, "There's room for only 8 props.", device)
     :remove => tab.count(css(".prop button.ghost")) == 7
     :other_tab => tab.is_visible("The School Run")
     :done => tab.is_visible("Throw")
@@ -131,17 +111,17 @@ test "whatever is pressed next does its job, and leaves the reason in view for a
 }
 
 test "a refused drag gets its reason in view, even where the editor's fields aren't" {
-  (width, height) = each((390, 664), (844, 390))
-  tab = edit_a_full_site(width, height, true)
+  device = each(phone, sideways_phone)
+  tab = open_editor(:full, device: device)
   tab.hover("Sound")
   tab.hover(css(".stage"))
   drag_path_start(tab, 200.0, true)
   wait(4500ms)
-  expect is_in_view(tab, path_reason, height)
+  expect is_in_view(tab, path_reason, device)
 }
 
 test "a notice doesn't wait for the next press, which it could take" {
-  tab = edit_yours(844, 390, true)
+  tab = open_editor(:garden, device: sideways_phone)
   helpers.enter(tab, "Path to, m", "17")
   tab.type("Generations", "2")
   expect tab.has_text(css(".toast"), path_reason)
@@ -151,8 +131,7 @@ test "a notice doesn't wait for the next press, which it could take" {
 }
 
 test "on a wide screen, a notice covers nothing in the editor" {
-  (width, height) = each((1280, 800), (1024, 600))
-  tab = edit_yours(width, height, false)
+  tab = open_editor(:garden, device: each(desktop, Device { width: 1024, height: 600 }))
   tab.type("Path to, m", "17")
   tab.click("Add")
   notice = tab.bounding_box(css(".toast"))

@@ -1,23 +1,12 @@
-import test_tabs { BrowserTab, css, open_blank_tab, open_tab, role }
-import ../helpers { at_par, goals, lamp_and_barrow, no_par, refusal, site }
+import test_tabs { BrowserTab, css, open_tab, role }
+import ../devices { Device, desktop, phone }
+import ../helpers { at_par, goals, lamp_and_barrow, no_par, open_editor, refusal, site }
 
 with test_tabs
 
+const narrow_screen = Device { ..phone, height: 800 }
+
 fn picture() -> Text { role(:img, "The building site") }
-
-fn edit_a_proved_site(is_phone: Bool) -> BrowserTab {
-  tab = open_blank_tab()
-  if is_phone {
-    tab.add_touch_screen()
-    tab.resize(390, 800)
-  }
-
-  tab.visit("/")
-  helpers.lay_out_lamp_and_barrow(tab)
-  helpers.throw_and_skip(tab, 50, 80, 0)
-  tab.click("Edit")
-  tab
-}
 
 // Presses at the first point, moves through the others, and lets go. They're in centimeters.
 fn drag(tab: BrowserTab, points: [(F64, F64)], by_finger: Bool = false) {
@@ -35,7 +24,7 @@ fn drag(tab: BrowserTab, points: [(F64, F64)], by_finger: Bool = false) {
 
 test "a mouse or a finger moves and resizes props, and sets the path and the weather" {
   by_finger = each(false, true)
-  tab = edit_a_proved_site(by_finger)
+  tab = open_editor(:proved, device: if by_finger { narrow_screen } else { desktop })
   drag(tab, [(770.0, 50.0), (1470.0, 120.0)], by_finger: by_finger)
   expect goals(tab) == [no_par] and tab.count(css(".member")) == 0
   drag(tab, [(1200.0, 500.0), (1250.0, 300.0)], by_finger: by_finger)
@@ -54,7 +43,7 @@ test "a mouse or a finger moves and resizes props, and sets the path and the wea
 }
 
 test "a drag is shown as it goes, and changes nothing if it's canceled" {
-  tab = edit_a_proved_site(true)
+  tab = open_editor(:proved, device: narrow_screen)
   before = (tab.screen(), tab.stored(:local, "your-site"))
   tab.finger_down(picture(), 800.0, -40.0)
   tab.finger_move(picture(), 1000.0, -40.0)
@@ -77,7 +66,7 @@ test "a drag is shown as it goes, and changes nothing if it's canceled" {
 }
 
 test "a wobbly tap, a drag that comes back and a drag that's refused all leave the par" {
-  tab = edit_a_proved_site(false)
+  tab = open_editor(:proved)
   tab.resize(390, 800)
   drag(tab, [(800.0, 40.0), (815.0, 40.0)])
   drag(tab, [(800.0, 40.0), (1000.0, 40.0), (800.0, 40.0)])
@@ -92,7 +81,7 @@ test "a wobbly tap, a drag that comes back and a drag that's refused all leave t
 }
 
 test "a drag ends if another of the browser's tabs changes the site" {
-  tab = edit_a_proved_site(false)
+  tab = open_editor(:proved)
   tab.point_at(picture(), 1200.0, -300.0)
   tab.pointer_down()
   tab.point_at(picture(), 1300.0, -300.0)
@@ -106,14 +95,14 @@ test "a drag ends if another of the browser's tabs changes the site" {
 }
 
 test "the arrow keys step a field" {
-  tab = edit_a_proved_site(false)
+  tab = open_editor(:proved)
   tab.press_in("Barrow 1 place", "up")
   tab.press_in("Wind, m/s", "down")
   expect site(tab).has("barrow translate(810 0)") and site(tab).has("Wind 0.55 m/s ←")
 }
 
 test "a drag that starts with a number still being typed keeps both" {
-  tab = edit_a_proved_site(false)
+  tab = open_editor(:proved)
   tab.type("Path from, m", "5")
   drag(tab, [(800.0, 40.0), (1000.0, 40.0)])
   expect site(tab).has("from 500") and site(tab).has("barrow translate(1000 0)")

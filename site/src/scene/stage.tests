@@ -1,4 +1,5 @@
-import test_tabs { BrowserTab, css, open_blank_tab, open_tab, role }
+import test_tabs { BrowserTab, css, open_tab, role }
+import ../devices { Device, open_on, phone, sideways_phone, tall_phone, touch_screen }
 import ../helpers { Pointer, spot_in_picture }
 import ../rules/geometry { Vector }
 
@@ -75,20 +76,11 @@ test "the camera pulls back for a high throw, and returns" {
 }
 
 test "a finger aims too" {
-  tab = open_blank_tab()
-  tab.add_touch_screen()
-  tab.visit("/")
+  tab = open_on(touch_screen)
   tab.finger_down(role(:img, "The building site"), 500.0, -600.0)
   tab.finger_move(role(:img, "The building site"), 861.0, -416.0)
   tab.finger_up()
   expect helpers.readings(tab) == ["30°", "80%", "none"]
-}
-
-fn open_touch_screen() -> BrowserTab {
-  tab = open_blank_tab()
-  tab.add_touch_screen()
-  tab.visit("/")
-  tab
 }
 
 // Puts a finger down, and slides it to where a throw at 30° and 80% opens.
@@ -99,7 +91,7 @@ fn start_dragging(tab: BrowserTab) {
 }
 
 test "a drag that the browser cancels puts the aim back, and is over" {
-  tab = open_touch_screen()
+  tab = open_on(touch_screen)
   helpers.aim(tab, 70, 50, 10)
   start_dragging(tab)
   tab.cancel_touch()
@@ -111,7 +103,7 @@ test "a drag that the browser cancels puts the aim back, and is over" {
 }
 
 test "a canceled drag goes back to where the last one ended" {
-  tab = open_touch_screen()
+  tab = open_on(touch_screen)
   start_dragging(tab)
   tab.finger_up()
   tab.finger_down(role(:img, "The building site"), 500.0, -600.0)
@@ -122,7 +114,7 @@ test "a canceled drag goes back to where the last one ended" {
 
 // The browser takes two fingers for a pinch, and cancels them, only if the first hasn't yet moved.
 test "a pinch leaves the aim as it was before the first finger" {
-  tab = open_touch_screen()
+  tab = open_on(touch_screen)
   tab.finger_down(role(:img, "The building site"), 500.0, -600.0)
   tab.finger_down(role(:img, "The building site"), 1000.0, -400.0, finger: 2)
   expect helpers.readings(tab)[0] == "23°"
@@ -131,7 +123,7 @@ test "a pinch leaves the aim as it was before the first finger" {
 }
 
 test "a second finger takes a drag over, and canceling that undoes both" {
-  tab = open_touch_screen()
+  tab = open_on(touch_screen)
   start_dragging(tab)
   tab.finger_down(role(:img, "The building site"), 1000.0, -400.0, finger: 2)
   tab.finger_move(role(:img, "The building site"), 500.0, -600.0)
@@ -142,7 +134,7 @@ test "a second finger takes a drag over, and canceling that undoes both" {
 }
 
 test "canceling a drag doesn't disturb a throw that was made during it" {
-  tab = open_touch_screen()
+  tab = open_on(touch_screen)
   start_dragging(tab)
   tab.press("t")
   tab.cancel_touch()
@@ -152,7 +144,7 @@ test "canceling a drag doesn't disturb a throw that was made during it" {
 }
 
 test "a canceled drag doesn't carry one job's aim over to another" {
-  tab = open_touch_screen()
+  tab = open_on(touch_screen)
   helpers.aim(tab, 70, 50, 10)
   start_dragging(tab)
   tab.press_in(css("[role=tab]:nth-child(1)"), "right")
@@ -162,7 +154,7 @@ test "a canceled drag doesn't carry one job's aim over to another" {
 }
 
 test "pinching to look closer at a score leaves its report and its pocks" {
-  tab = open_touch_screen()
+  tab = open_on(touch_screen)
   helpers.throw_and_skip(tab, 45, 80, 0)
   pocks = tab.count(css(".pock"))
   tab.finger_down(role(:img, "The building site"), 800.0, -200.0)
@@ -176,7 +168,7 @@ type Start = fresh | aimed | in_the_air | scored | aiming_again
 test "a touch that the browser cancels leaves the whole page as it was" {
   (start, is_pinch) =
     (each(Start.fresh, :aimed, :in_the_air, :scored, :aiming_again), each(false, true))
-  tab = open_touch_screen()
+  tab = open_on(touch_screen)
   if start != :fresh { helpers.aim(tab, 45, 80, 0) }
   if start is :in_the_air | :scored | :aiming_again { tab.click("Throw") }
   if start is :scored | :aiming_again { tab.click("Skip") }
@@ -196,7 +188,7 @@ test "a touch that the browser cancels leaves the whole page as it was" {
 }
 
 test "canceling a drag doesn't disturb the report of a throw that was made during it" {
-  tab = open_touch_screen()
+  tab = open_on(touch_screen)
   if each(false, true) { helpers.throw_and_skip(tab, 85, 30, 0) }
   start_dragging(tab)
   tab.press("t")
@@ -210,8 +202,8 @@ fn picture() -> Text { role(:img, "The building site") }
 
 test "on a phone that's scrolled down to the report, a drag aims where the finger is" {
   set_time_limit(120s)
-  (height, is_canceled) = (each(844, 664), each(false, true))
-  tab = helpers.open_device(390, height, true)
+  (device, is_canceled) = (each(tall_phone, phone), each(false, true))
+  tab = open_on(device)
   helpers.throw_and_skip(tab, 45, 65, 0)
   helpers.scroll_down(tab)
   box = tab.bounding_box(picture())
@@ -257,11 +249,16 @@ fn scroll_into_picture(tab: BrowserTab) {
 
 test "the picture stays where it is from press to release, whatever changes round it" {
   set_time_limit(120s)
-  (width, height, by_finger) =
-    each((320, 568, true), (844, 390, true), (360, 740, false), (910, 740, false))
+  device = each(
+    Device { width: 320, height: 568, has_touch: true },
+    sideways_phone,
+    Device { width: 360, height: 740 },
+    Device { width: 910, height: 740 },
+  )
+
   scene = each(Scene.after_a_report, :after_a_key_throw, :with_a_number_typed, :with_a_reason)
   is_editing = scene is :with_a_number_typed | :with_a_reason
-  tab = helpers.open_device(width, height, by_finger)
+  tab = open_on(device)
   helpers.choose_yours(tab)
   if is_editing { tab.click("Edit") }
   match scene {
@@ -274,7 +271,7 @@ test "the picture stays where it is from press to release, whatever changes roun
   // The drag begins on the post's top knob, and goes to where a throw at 30° and 80% opens.
   scroll_into_picture(tab)
   box = tab.bounding_box(picture())
-  pointer = Pointer { tab, is_finger: by_finger }
+  pointer = Pointer { tab, is_finger: device.has_touch }
   pointer.press(spot_in_picture(tab, 520.0, 130.0))
   expect tab.bounding_box(picture()) == box
   pointer.move_to(spot_in_picture(tab, 861.0, 416.0))
