@@ -1,6 +1,7 @@
 import test_tabs { BrowserTab, becomes_true, css, open_tab, wait }
 import ./devices { desktop, open_on, phone, sideways_phone, tablet, tall_phone }
-import ./helpers { Pointer, open_editor, readings, spot_in_picture, spot_on, throw_and_skip }
+import ./helpers { open_editor, readings, throw_and_skip }
+import ./pointers { Pointer, spot_in_picture, spot_on, usual_slip }
 import ./rules/challenge_link { forged_with_posts, short_posts }
 import ./rules/geometry { Vector }
 
@@ -118,7 +119,9 @@ test "a double click or a double tap leaves the page and its focus just as a sin
 test "quick presses all count on something that the first one left as it was" {
   tab = open_tab("/")
   pointer = Pointer { tab, is_finger: each(false, true) }
-  pointer.double_click(spot_on(tab, "Sound"))
+
+  // Both taps are on the same part of the icon. README.md's known limits say why that matters.
+  pointer.double_click(spot_on(tab, "Sound"), gap: 150ms, slip: Vector { x: 4.0, y: -3.0 })
   expect tab.stored(:local, "sound") is not none
     and tab.attribute("Sound", "aria-pressed") == "true"
 
@@ -137,15 +140,6 @@ test "a tap that comes after some typing isn't the second half of a double tap" 
   tab.tap("Remove Sign 2")
   expect props(tab).size == 3
 }
-
-// Taps a spot, and after a gap taps again, that far from it.
-fn tap_twice(finger: Pointer, spot: Vector, gap: Duration = 200ms, slip: Vector = usual_slip) {
-  finger.click(spot)
-  wait(gap)
-  finger.click(spot + slip)
-}
-
-const usual_slip = Vector { x: 3.0, y: 2.0 }
 
 fn throw_button() -> Text { css("#throw") }
 
@@ -170,7 +164,7 @@ test "a double tap on Throw makes one throw, which plays through to its report" 
   )
   tab = open_on(device)
   if is_yours { helpers.choose_yours(tab) }
-  tap_twice(Pointer { tab, is_finger: true }, spot_on(tab, "Throw"))
+  Pointer { tab, is_finger: true }.double_click(spot_on(tab, "Throw"))
   expect is_in_flight(tab) and tab.count(css(".member")) == 1
   tab.set_frame_rate(10)
   wait(15s)
@@ -182,7 +176,7 @@ test "a double tap on Skip shows the report, which stays" {
   finger = Pointer { tab, is_finger: true }
   tab.tap("Throw")
   wait(2s)
-  tap_twice(finger, spot_on(tab, "Skip"))
+  finger.double_click(spot_on(tab, "Skip"))
   expect shows_first_report(tab)
   wait(3s)
   expect shows_first_report(tab)
@@ -194,7 +188,7 @@ test "a double tap on Skip doesn't make the throw that was lined up during the f
   tab.tap("Throw")
   helpers.aim(tab, 53, 77, 25)
   wait(2s)
-  tap_twice(finger, spot_on(tab, "Skip"))
+  finger.double_click(spot_on(tab, "Skip"))
   expect shows_first_report(tab)
   tab.reload()
   helpers.choose_job(tab, 1)
@@ -206,7 +200,7 @@ test "a double tap on Throw puts the report away, at the page's top or its foot"
   finger = Pointer { tab, is_finger: true }
   throw_and_skip(tab, 45, 65, 0)
   helpers.scroll_down(tab, pixels: each(-2000.0, 2000.0))
-  tap_twice(finger, spot_on(tab, "Throw"))
+  finger.double_click(spot_on(tab, "Throw"))
   expect is_in_flight(tab)
 }
 
@@ -214,7 +208,7 @@ test "a tap on Skip counts unless it's within half a second and 24 pixels of the
   (gap, pixels, counts) = each((400ms, 20.0, false), (200ms, 100.0, true))
   tab = open_on(phone)
   finger = Pointer { tab, is_finger: true }
-  tap_twice(finger, spot_on(tab, "Throw"), gap: gap, slip: Vector { x: pixels })
+  finger.double_click(spot_on(tab, "Throw"), gap: gap, slip: Vector { x: pixels })
   expect if counts { shows_first_report(tab) } else { is_in_flight(tab) }
 }
 
@@ -222,7 +216,7 @@ test "taps that are a second apart throw, skip and throw again" {
   tab = open_on(phone)
   finger = Pointer { tab, is_finger: true }
   spot = spot_on(tab, "Throw")
-  tap_twice(finger, spot, gap: 1s, slip: Vector {})
+  finger.double_click(spot, gap: 1s, slip: Vector {})
   expect shows_first_report(tab)
   wait(1s)
   finger.click(spot)
@@ -265,10 +259,10 @@ test "any double tap throws just once or skips just once, in any window, on any 
   for scroll in [-2000.0, 2000.0] {
     for (start, gap, slip) in double_taps {
       helpers.scroll_down(tab, pixels: scroll)
-      tap_twice(finger, spot_on(tab, "Throw") + start, gap: gap, slip: slip)
+      finger.double_click(spot_on(tab, "Throw") + start, gap: gap, slip: slip)
       expect is_in_flight(tab)
       helpers.scroll_down(tab, pixels: scroll)
-      tap_twice(finger, spot_on(tab, "Skip") + start, gap: gap, slip: slip)
+      finger.double_click(spot_on(tab, "Skip") + start, gap: gap, slip: slip)
       expect shows_a_report(tab)
     }
   }
@@ -281,12 +275,12 @@ test "a tap that's just too late or too far to be a second one counts, on Skip a
   tab = open_on(phone)
   finger = Pointer { tab, is_finger: true }
   spot = spot_on(tab, "Throw")
-  tap_twice(finger, spot, gap: gap, slip: Vector { x: pixels })
+  finger.double_click(spot, gap: gap, slip: Vector { x: pixels })
   expect shows_first_report(tab)
   wait(1s)
   finger.click(spot)
   wait(1s)
-  tap_twice(finger, spot, gap: gap, slip: Vector { x: pixels })
+  finger.double_click(spot, gap: gap, slip: Vector { x: pixels })
   expect is_in_flight(tab) and tab.count(css(".member")) == 1
 }
 

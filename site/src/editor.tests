@@ -2,6 +2,7 @@ import test_tabs { BrowserTab, css, open_tab, role, wait }
 import ./helpers {
   add_prop, at_par, enter, goals, lamp_and_barrow, no_par, open_editor, site, throw_and_skip,
 }
+import ./pointers { Pointer }
 
 with test_tabs
 
@@ -126,9 +127,7 @@ test "while editing, nothing aims or throws, and a throw that was in the air sti
   tab.click("Throw")
   tab.click("Edit")
   for key in ["w", "d", "e", "t"] { tab.press(key) }
-  tab.point_at(css(".stage > svg"), 900.0, -500.0)
-  tab.pointer_down()
-  tab.pointer_up()
+  Pointer { tab }.drag([(900.0, 500.0)])
   wait(12s)
   expect tab.count(css(".report, .sights, #throw")) == 0 and goals(tab).last() == "Best 99%"
   tab.click("Done")

@@ -1,78 +1,11 @@
 // Steps and readings that the page tests share.
 import test_tabs { BrowserTab, css, wait }
 import ./devices { Device, desktop, open_on }
-import ./rules/geometry { Vector }
 
 // Scrolls the page down, by default to its foot.
 pub fn scroll_down(tab: BrowserTab, pixels: F64 = 2000.0) {
   tab.scroll_by(css(".stage"), 0.0, pixels)
   wait(1s)
-}
-
-// A mouse or a finger, which goes by pixels of the window. Unlike the steps that name a target, it
-// never scrolls, and presses whatever is there.
-pub data Pointer { tab: BrowserTab, is_finger: Bool = false }
-
-fn Pointer.surface(self) -> Text {
-  if @tab.count(css("dialog[open]")) > 0 { css("dialog[open]") } else { css("html") }
-}
-
-fn Pointer.on_surface(self, spot: Vector) -> Vector {
-  box = @tab.bounding_box(@surface())
-  spot - Vector { x: box.x, y: box.y }
-}
-
-pub fn Pointer.move_to(self, spot: Vector) {
-  to = @on_surface(spot)
-  if @is_finger {
-    @tab.finger_move(@surface(), to.x, to.y)
-  } else {
-    @tab.point_at(@surface(), to.x, to.y)
-  }
-}
-
-pub fn Pointer.press(self, spot: Vector) {
-  if @is_finger {
-    at = @on_surface(spot)
-    @tab.finger_down(@surface(), at.x, at.y)
-  } else {
-    @move_to(spot)
-    @tab.pointer_down()
-  }
-}
-
-pub fn Pointer.release(self) {
-  if @is_finger { @tab.finger_up() } else { @tab.pointer_up() }
-}
-
-pub fn Pointer.click(self, spot: Vector) {
-  @press(spot)
-  @release()
-}
-
-// A finger never comes down twice on quite the same spot.
-pub fn Pointer.double_click(self, spot: Vector) {
-  if @is_finger {
-    @click(spot)
-    wait(150ms)
-    @click(spot + Vector { x: 4.0, y: -3.0 })
-  } else {
-    @move_to(spot)
-    @tab.double_click(@surface())
-  }
-}
-
-// Scrolls the target into view, and gives its middle.
-pub fn spot_on(tab: BrowserTab, target: Str) -> Vector {
-  tab.hover(target)
-  box = tab.bounding_box(target)
-  Vector { x: box.x + box.width / 2.0, y: box.y + box.height / 2.0 }
-}
-
-// Where in the window a point of the site is, when the camera hasn't pulled back.
-pub fn spot_in_picture(tab: BrowserTab, x: F64, y: F64) -> Vector {
-  box = tab.bounding_box(css(".stage > svg"))
-  Vector { x: box.x, y: box.y } + Vector { x: x + 60.0, y: 790.0 - y } * (box.width / 1800.0)
 }
 
 pub fn choose_job(tab: BrowserTab, number: Int) { tab.click(css("[role=tab]:nth-child({number})")) }

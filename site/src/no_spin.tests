@@ -1,9 +1,10 @@
 // Challenges with no spin, on the site with the lamp and the barrow.
-import test_tabs { BrowserTab, css, open_tab, role, wait }
+import test_tabs { BrowserTab, css, open_tab, wait }
 import ./devices { open_on, touch_screen }
 import ./helpers {
   at_par, choose_challenge, choose_yours, goals, readings, share, stars, throw_and_skip,
 }
+import ./pointers { Pointer }
 import ./rules/challenge_link { forged }
 
 with test_tabs
@@ -220,11 +221,11 @@ test "the help explains No spin" {
 test "a drag gives no spin, nor does canceling one that began while there was some" {
   first = open_on(touch_screen, address: ordinary_link)
   helpers.aim(first, 45, 65, 25)
-  picture = role(:img, "The building site")
-  first.finger_down(picture, 500.0, -600.0)
+  finger = Pointer { tab: first, is_finger: true }
+  finger.press_on_site(500.0, 600.0)
   _ = open_tab(no_spin_link(50, 80))
   wait(100ms)
-  first.finger_move(picture, 861.0, -416.0)
+  finger.move_on_site(861.0, 416.0)
   expect readings(first) == ["30°", "80%", "none"]
   first.cancel_touch()
   first.press("t")

@@ -1,14 +1,11 @@
 import test_tabs { BrowserTab, css, wait }
 import ./devices { Device, desktop, phone, sideways_phone }
-import ./helpers { Pointer, open_editor, site, spot_in_picture }
+import ./helpers { open_editor, site }
+import ./pointers { Pointer }
 
 with test_tabs
 
 const path_reason = "The path has to lie between 4.00 m and 16.50 m."
-
-fn press(tab: BrowserTab, target: Str, is_phone: Bool) {
-  if is_phone { tab.tap(target) } else { tab.click(target) }
-}
 
 // Whether all of a reason can be read, in a notice or in the editor, in this device's window.
 fn is_in_view(tab: BrowserTab, reason: Str, device: Device) -> Bool {
@@ -33,7 +30,7 @@ test "a number that's refused as Add, a ✕ or a tab is pressed still gets its r
 
   tab = open_editor(:garden, device: device)
   tab.type("Path to, m", "17")
-  press(tab, next, device.has_touch)
+  Pointer { tab, is_finger: device.has_touch }.click_on(next)
   wait(3s)
   expect is_in_view(tab, path_reason, device)
   expect tab.texts(css(".briefing h2")) == [title] and tab.count(css(".prop button.ghost")) == props
@@ -66,32 +63,26 @@ test "a number that's been put right brings no notice" {
 
 type Next = refused_add | remove | other_tab | done | help | sound | other_number | knob
 
-fn drag_path_start(tab: BrowserTab, to: F64, is_phone: Bool) {
-  pointer = Pointer { tab, is_finger: is_phone }
-  pointer.press(spot_in_picture(tab, 400.0, -70.0))
-  pointer.move_to(spot_in_picture(tab, to, -70.0))
-  pointer.release()
-}
-
 test "whatever is pressed next does its job, and leaves the reason in view for as long as Done does" {
   set_time_limit(120s)
   (device, is_entered) =
     each((desktop, false), (desktop, true), (phone, false), (sideways_phone, true))
   next = Next.all[each(0..Next.all.size)]
   tab = open_editor(:full, device: device)
+  pointer = Pointer { tab, is_finger: device.has_touch }
   tab.type("Path to, m", "17")
   if is_entered or next == :knob { tab.press_in("Path to, m", "enter") }
   match next {
-    :refused_add => press(tab, "Add", device.has_touch)
-    :remove => press(tab, "Remove Post 2", device.has_touch)
-    :other_tab => press(tab, css("[role=tab]:nth-child(2)"), device.has_touch)
-    :done => press(tab, "Done", device.has_touch)
-    :help => press(tab, "How to play", device.has_touch)
-    :sound => press(tab, "Sound", device.has_touch)
+    :refused_add => pointer.click_on("Add")
+    :remove => pointer.click_on("Remove Post 2")
+    :other_tab => pointer.click_on(css("[role=tab]:nth-child(2)"))
+    :done => pointer.click_on("Done")
+    :help => pointer.click_on("How to play")
+    :sound => pointer.click_on("Sound")
     :other_number => tab.press_in("Wind, m/s", "up")
     :knob => {
       tab.hover(css(".stage"))
-      drag_path_start(tab, 500.0, device.has_touch)
+      pointer.drag([(400.0, -70.0), (500.0, -70.0)])
     }
   }
 
@@ -115,7 +106,7 @@ test "a refused drag gets its reason in view, even where the editor's fields are
   tab = open_editor(:full, device: device)
   tab.hover("Sound")
   tab.hover(css(".stage"))
-  drag_path_start(tab, 200.0, true)
+  Pointer { tab, is_finger: true }.drag([(400.0, -70.0), (200.0, -70.0)])
   wait(4500ms)
   expect is_in_view(tab, path_reason, device)
 }

@@ -1,26 +1,23 @@
-import test_tabs { BrowserTab, css, open_tab, role }
+import test_tabs { BrowserTab, css, open_tab }
 import ../devices { Device, open_on, phone, sideways_phone, tall_phone, touch_screen }
-import ../helpers { Pointer, spot_in_picture }
+import ../helpers
+import ../pointers { Pointer, picture, spot_in_picture, two_fingers }
 import ../rules/geometry { Vector }
 
 with test_tabs
 
-// Moves the pointer to a point of the site, which is given in centimeters.
-fn point_to(tab: BrowserTab, x: F64, y: F64) {
-  tab.point_at(role(:img, "The building site"), x, -y)
-}
-
 test "dragging chooses where it opens, and stops when the pointer is let go" {
   tab = open_tab("/")
+  mouse = Pointer { tab }
   tab.type("Spin", "10")
-  point_to(tab, 500.0, 600.0)
+  mouse.move_on_site(500.0, 600.0)
   expect helpers.readings(tab) == ["45°", "65%", "10°/s right"]
-  tab.pointer_down()
+  mouse.press_on_site(500.0, 600.0)
 
   // At 30° and 920 cm/s it climbs 176 cm, and goes 611 along.
-  point_to(tab, 861.0, 416.0)
-  tab.pointer_up()
-  point_to(tab, 500.0, 600.0)
+  mouse.move_on_site(861.0, 416.0)
+  mouse.release()
+  mouse.move_on_site(500.0, 600.0)
   expect helpers.readings(tab) == ["30°", "80%", "10°/s right"]
   expect tab.attribute(css(".knob"), "transform") == "translate(860.8 -416.3)"
   tab.press("space")
@@ -29,10 +26,10 @@ test "dragging chooses where it opens, and stops when the pointer is let go" {
 
 test "pressing on the picture during a flight changes nothing" {
   tab = open_tab("/")
+  mouse = Pointer { tab }
   tab.click("Throw")
-  point_to(tab, 861.0, 416.0)
-  tab.pointer_down()
-  tab.pointer_up()
+  mouse.press_on_site(861.0, 416.0)
+  mouse.release()
   expect helpers.readings(tab) == ["45°", "65%", "none"]
 }
 
@@ -58,10 +55,10 @@ fn is_zoomed_out(tab: BrowserTab) -> Bool {
 
 test "the camera pulls back for a high aim, but not in the middle of a drag" {
   tab = open_tab("/")
-  point_to(tab, 700.0, 780.0)
-  tab.pointer_down()
+  mouse = Pointer { tab }
+  mouse.press_on_site(700.0, 780.0)
   expect not is_zoomed_out(tab)
-  tab.pointer_up()
+  mouse.release()
   expect is_zoomed_out(tab)
 }
 
@@ -77,23 +74,25 @@ test "the camera pulls back for a high throw, and returns" {
 
 test "a finger aims too" {
   tab = open_on(touch_screen)
-  tab.finger_down(role(:img, "The building site"), 500.0, -600.0)
-  tab.finger_move(role(:img, "The building site"), 861.0, -416.0)
-  tab.finger_up()
+  finger = Pointer { tab, is_finger: true }
+  finger.press_on_site(500.0, 600.0)
+  finger.move_on_site(861.0, 416.0)
+  finger.release()
   expect helpers.readings(tab) == ["30°", "80%", "none"]
 }
 
 // Puts a finger down, and slides it to where a throw at 30° and 80% opens.
-fn start_dragging(tab: BrowserTab) {
-  tab.finger_down(role(:img, "The building site"), 500.0, -600.0)
-  tab.finger_move(role(:img, "The building site"), 861.0, -416.0)
-  expect helpers.readings(tab)[..2] == ["30°", "80%"]
+fn start_dragging(finger: Pointer) {
+  finger.press_on_site(500.0, 600.0)
+  finger.move_on_site(861.0, 416.0)
+  expect helpers.readings(finger.tab)[..2] == ["30°", "80%"]
 }
 
 test "a drag that the browser cancels puts the aim back, and is over" {
   tab = open_on(touch_screen)
+  finger = Pointer { tab, is_finger: true }
   helpers.aim(tab, 70, 50, 10)
-  start_dragging(tab)
+  start_dragging(finger)
   tab.cancel_touch()
   expect helpers.readings(tab) == ["70°", "50%", "10°/s right"]
 
@@ -104,9 +103,10 @@ test "a drag that the browser cancels puts the aim back, and is over" {
 
 test "a canceled drag goes back to where the last one ended" {
   tab = open_on(touch_screen)
-  start_dragging(tab)
-  tab.finger_up()
-  tab.finger_down(role(:img, "The building site"), 500.0, -600.0)
+  finger = Pointer { tab, is_finger: true }
+  start_dragging(finger)
+  finger.release()
+  finger.press_on_site(500.0, 600.0)
   expect helpers.readings(tab)[0] == "71°"
   tab.cancel_touch()
   expect helpers.readings(tab) == ["30°", "80%", "none"]
@@ -115,19 +115,21 @@ test "a canceled drag goes back to where the last one ended" {
 // The browser takes two fingers for a pinch, and cancels them, only if the first hasn't yet moved.
 test "a pinch leaves the aim as it was before the first finger" {
   tab = open_on(touch_screen)
-  tab.finger_down(role(:img, "The building site"), 500.0, -600.0)
-  tab.finger_down(role(:img, "The building site"), 1000.0, -400.0, finger: 2)
+  (finger, second) = two_fingers(tab)
+  finger.press_on_site(500.0, 600.0)
+  second.press_on_site(1000.0, 400.0)
   expect helpers.readings(tab)[0] == "23°"
-  tab.finger_move(role(:img, "The building site"), 1600.0, -200.0, finger: 2)
+  second.move_on_site(1600.0, 200.0)
   expect helpers.readings(tab) == ["45°", "65%", "none"]
 }
 
 test "a second finger takes a drag over, and canceling that undoes both" {
   tab = open_on(touch_screen)
-  start_dragging(tab)
-  tab.finger_down(role(:img, "The building site"), 1000.0, -400.0, finger: 2)
-  tab.finger_move(role(:img, "The building site"), 500.0, -600.0)
-  tab.finger_up()
+  (finger, second) = two_fingers(tab)
+  start_dragging(finger)
+  second.press_on_site(1000.0, 400.0)
+  finger.move_on_site(500.0, 600.0)
+  finger.release()
   expect helpers.readings(tab)[0] == "23°"
   tab.cancel_touch()
   expect helpers.readings(tab) == ["45°", "65%", "none"]
@@ -135,7 +137,8 @@ test "a second finger takes a drag over, and canceling that undoes both" {
 
 test "canceling a drag doesn't disturb a throw that was made during it" {
   tab = open_on(touch_screen)
-  start_dragging(tab)
+  finger = Pointer { tab, is_finger: true }
+  start_dragging(finger)
   tab.press("t")
   tab.cancel_touch()
   expect helpers.readings(tab) == ["45°", "65%", "none"]
@@ -145,8 +148,9 @@ test "canceling a drag doesn't disturb a throw that was made during it" {
 
 test "a canceled drag doesn't carry one job's aim over to another" {
   tab = open_on(touch_screen)
+  finger = Pointer { tab, is_finger: true }
   helpers.aim(tab, 70, 50, 10)
-  start_dragging(tab)
+  start_dragging(finger)
   tab.press_in(css("[role=tab]:nth-child(1)"), "right")
   expect tab.is_visible("The School Run") and helpers.readings(tab) == ["45°", "65%", "none"]
   tab.cancel_touch()
@@ -155,11 +159,12 @@ test "a canceled drag doesn't carry one job's aim over to another" {
 
 test "pinching to look closer at a score leaves its report and its pocks" {
   tab = open_on(touch_screen)
+  (finger, second) = two_fingers(tab)
   helpers.throw_and_skip(tab, 45, 80, 0)
   pocks = tab.count(css(".pock"))
-  tab.finger_down(role(:img, "The building site"), 800.0, -200.0)
-  tab.finger_down(role(:img, "The building site"), 1000.0, -200.0, finger: 2)
-  tab.finger_move(role(:img, "The building site"), 1600.0, -200.0, finger: 2)
+  finger.press_on_site(800.0, 200.0)
+  second.press_on_site(1000.0, 200.0)
+  second.move_on_site(1600.0, 200.0)
   expect tab.count(css(".report")) == 1 and tab.count(css(".pock")) == pocks > 0
 }
 
@@ -169,18 +174,19 @@ test "a touch that the browser cancels leaves the whole page as it was" {
   (start, is_pinch) =
     (each(Start.fresh, :aimed, :in_the_air, :scored, :aiming_again), each(false, true))
   tab = open_on(touch_screen)
+  (finger, second) = two_fingers(tab)
   if start != :fresh { helpers.aim(tab, 45, 80, 0) }
   if start is :in_the_air | :scored | :aiming_again { tab.click("Throw") }
   if start is :scored | :aiming_again { tab.click("Skip") }
   if start == :aiming_again { tab.type("Angle", "50") }
   before = (tab.screen(), tab.attribute(css(".stage"), "class"), tab.count(css(".pock")))
 
-  tab.finger_down(role(:img, "The building site"), 800.0, -200.0)
+  finger.press_on_site(800.0, 200.0)
   if is_pinch {
-    tab.finger_down(role(:img, "The building site"), 1000.0, -200.0, finger: 2)
-    tab.finger_move(role(:img, "The building site"), 1600.0, -200.0, finger: 2)
+    second.press_on_site(1000.0, 200.0)
+    second.move_on_site(1600.0, 200.0)
   } else {
-    tab.finger_move(role(:img, "The building site"), 1200.0, -500.0)
+    finger.move_on_site(1200.0, 500.0)
     tab.cancel_touch()
   }
 
@@ -189,16 +195,15 @@ test "a touch that the browser cancels leaves the whole page as it was" {
 
 test "canceling a drag doesn't disturb the report of a throw that was made during it" {
   tab = open_on(touch_screen)
+  finger = Pointer { tab, is_finger: true }
   if each(false, true) { helpers.throw_and_skip(tab, 85, 30, 0) }
-  start_dragging(tab)
+  start_dragging(finger)
   tab.press("t")
   tab.press("t")
   figures = tab.texts(css(".report dd"))
   tab.cancel_touch()
   expect figures.size == 4 and tab.texts(css(".report dd")) == figures
 }
-
-fn picture() -> Text { role(:img, "The building site") }
 
 test "on a phone that's scrolled down to the report, a drag aims where the finger is" {
   set_time_limit(120s)
