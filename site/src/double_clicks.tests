@@ -147,10 +147,13 @@ fn is_in_flight(tab: BrowserTab) -> Bool {
   tab.texts(throw_button()) == ["Skip"] and tab.count(css(".report")) == 0
 }
 
+fn shows_a_report(tab: BrowserTab) -> Bool {
+  tab.texts(throw_button()) == ["Throw"] and tab.count(css(".report")) == 1
+}
+
 // Whether the report is that of 45/65/0 on The Garden Path, with nothing in the air.
 fn shows_first_report(tab: BrowserTab) -> Bool {
-  tab.texts(throw_button()) == ["Throw"]
-    and tab.texts(css(".percent, dd.total")) == ["70% dry", "4.61 m"]
+  shows_a_report(tab) and helpers.score(tab) == ["70% dry", "4.61 m"]
 }
 
 test "a double tap on Throw makes one throw, which plays through to its report" {
@@ -234,10 +237,6 @@ test "a mouse's double click throws or skips once, and two quick presses of T do
   expect is_in_flight(tab)
   tab.press("t")
   expect shows_first_report(tab)
-}
-
-fn shows_a_report(tab: BrowserTab) -> Bool {
-  tab.texts(throw_button()) == ["Throw"] and tab.count(css(".report")) == 1
 }
 
 // Where a first tap is from the button's middle, how soon the second comes, and how far from it.

@@ -1,22 +1,20 @@
-import test_tabs { BrowserTab, css, open_tab, role, wait }
+import test_tabs { css, open_tab, role, wait }
 import ./helpers {
-  add_prop, at_par, enter, goals, lamp_and_barrow, no_par, open_editor, site, throw_and_skip,
+  add_prop, at_par, enter, goals, lamp_and_barrow, no_par, open_editor, score, site, throw_and_skip,
 }
 import ./pointers { Pointer }
 
 with test_tabs
-
-fn dry(tab: BrowserTab) -> List<Text> { tab.texts(css(".percent, .report dd.total")) }
 
 test "a site that's laid out by numbers gets its goals from the best throw, and survives a reload" {
   tab = open_tab("/")
   helpers.lay_out_lamp_and_barrow(tab)
   expect site(tab) == lamp_and_barrow and tab.is_focused(role(:button, "Throw"))
   throw_and_skip(tab, 45, 65, 0)
-  expect dry(tab) == ["44% dry", "3.53 m"]
+  expect score(tab) == ["44% dry", "3.53 m"]
     and goals(tab) == ["★ 27%", "★★ 36%", "★★★ 44%", "Best 44%"]
   throw_and_skip(tab, 50, 80, 0)
-  expect dry(tab) == ["79% dry", "6.34 m"] and goals(tab) == at_par
+  expect score(tab) == ["79% dry", "6.34 m"] and goals(tab) == at_par
   throw_and_skip(tab, 45, 65, 0)
   tab.reload()
   helpers.choose_yours(tab)
@@ -109,7 +107,7 @@ test "a par has to score 20%" {
   tab.click("Done")
   expect site(tab) == ["8.50 m of path", "1 umbrella", "No wind", "Upright rain", "from 400"]
   throw_and_skip(tab, 45, 65, 0)
-  expect tab.count(css(".member")) == 1 and dry(tab) == ["20% dry", "1.70 m"]
+  expect tab.count(css(".member")) == 1 and score(tab) == ["20% dry", "1.70 m"]
   expect goals(tab) == ["★ 12%", "★★ 16%", "★★★ 20%", "Best 20%"]
 
   tab.click("Edit")

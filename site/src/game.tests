@@ -35,7 +35,7 @@ test "the first trail ends at the top of the flight" {
   expect trail.starts_with("M250 -240Q") and trail.ends_with(" 1204.4 -515.5")
 }
 
-test "one that hits the lamp stays shut and releases none" {
+test "an umbrella that hits the lamp stays shut and releases none" {
   tab = open_tab("/")
   helpers.choose_job(tab, 3)
   helpers.throw_and_skip(tab, 30, 80, 0)

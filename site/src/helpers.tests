@@ -33,7 +33,7 @@ pub fn add_prop(tab: BrowserTab, kind: Str, place: Str, height: Str? = none) {
 
 pub fn refusal(tab: BrowserTab) -> Text { tab.texts(css(".refusal")).join("") }
 
-// Lays out the site of the ticket's second case, in a browser whose Yours is still as it began.
+// Lays out the site with the lamp and the barrow, in a browser whose Yours is still as it began.
 pub fn lay_out_lamp_and_barrow(tab: BrowserTab) {
   choose_yours(tab)
   tab.click("Edit")
@@ -112,6 +112,9 @@ pub fn throw_and_skip(tab: BrowserTab, angle: Int, strength: Int, spin: Int) {
 }
 
 pub fn readings(tab: BrowserTab) -> List<Text> { tab.texts(css(".reading")) }
+
+// The report's percentage and dry length, and what it says of par, if anything.
+pub fn score(tab: BrowserTab) -> List<Text> { tab.texts(css(".percent, dd.total, .par")) }
 
 pub fn stars(tab: BrowserTab) -> Text? { tab.attribute(css(".report .stars"), "aria-label") }
 

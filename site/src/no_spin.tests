@@ -2,7 +2,7 @@
 import test_tabs { BrowserTab, css, open_tab, wait }
 import ./devices { open_on, touch_screen }
 import ./helpers {
-  at_par, choose_challenge, choose_yours, goals, readings, share, stars, throw_and_skip,
+  at_par, choose_challenge, choose_yours, goals, readings, score, share, stars, throw_and_skip,
 }
 import ./pointers { Pointer }
 import ./rules/challenge_link { forged }
@@ -23,8 +23,6 @@ fn throw_unspun(tab: BrowserTab, angle: Int, strength: Int) {
   tab.click("Throw")
   tab.click("Skip")
 }
-
-fn score(tab: BrowserTab) -> List<Text> { tab.texts(css(".percent, dd.total, .par")) }
 
 fn expect_no_spin(tab: BrowserTab) {
   expect tab.texts(css(".facts li")) == helpers.lamp_and_barrow[..4] + ["No spin"]
@@ -55,7 +53,7 @@ test "a friend aims a no-spin challenge by angle and strength alone, even after 
   expect_no_spin(friend)
 }
 
-test "it's passed on as a no-spin challenge, whether or not its par is beaten" {
+test "a no-spin challenge is passed on as one, whether or not its par is beaten" {
   friend = open_tab(no_spin_link(50, 80))
   expect share(friend, within: ".briefing") == no_spin_link(50, 80)
   throw_unspun(friend, 30, 85)

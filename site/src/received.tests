@@ -1,7 +1,7 @@
 import test_tabs { css, open_tab, wait }
 import ./format
 import ./helpers {
-  at_par, choose_challenge, choose_yours, goals, lamp_and_barrow, no_par, share, site, stars,
+  at_par, choose_challenge, choose_yours, goals, lamp_and_barrow, no_par, score, share, site, stars,
   throw_and_skip,
 }
 import ./rules/challenge_link { forged, forged_with_posts, short_posts }
@@ -44,8 +44,7 @@ test "a friend plays for the par's goals, which never move, and passes on only a
   throw_and_skip(friend, 50, 80, 0)
   expect stars(friend) == "3 stars" and friend.count(css(".par")) == 0
   throw_and_skip(friend, 30, 85, 0)
-  expect friend.texts(css(".percent, dd.total, .par"))
-    == ["85% dry", "6.86 m", "That beat par by 0.52 m."]
+  expect score(friend) == ["85% dry", "6.86 m", "That beat par by 0.52 m."]
   expect goals(friend) == beaten
   throw_and_skip(friend, 45, 65, 0)
   expect friend.count(css(".par")) == 0 and share(friend) == with_par(30, 85)
@@ -125,7 +124,7 @@ test "a damaged challenge goes, and leaves the jobs' bests" {
   expect tab.texts(css(".best")) == ["Best 88%"]
 }
 
-test "if it's erased while it's shown, the page moves to Yours" {
+test "if the challenge is erased while it's shown, the page moves to Yours" {
   tab = open_tab(with_par(50, 80))
   tab.store(:local, "challenge", none)
   wait(100ms)

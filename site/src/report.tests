@@ -16,7 +16,7 @@ fn centimeters(text: Str) -> Int {
   text.replace(".", "").replace(" m", "").to_int() else panic("{text} isn't a length")
 }
 
-test "the figures add up, and agree with the bar under the path" {
+test "the report's figures add up, and agree with the bar under the path" {
   tab = open_tab("/")
   helpers.throw_and_skip(tab, 45, 80, 0)
   [cast, off_path, doubled, dry] =
@@ -34,7 +34,7 @@ test "a feeble throw's shelter all misses the path, and earns no way on" {
   helpers.throw_and_skip(tab, 85, 30, 0)
   figures = tab.texts(css(".report dd"))
   expect figures[1] == figures[0] and figures[2..] == ["0.00 m", "0.00 m"]
-  expect tab.attribute(css(".report .stars"), "aria-label") == "0 stars"
+  expect helpers.stars(tab) == "0 stars"
   expect tab.has_text(css(".remark"), "Aim for the path") and not tab.is_visible("Next job")
 }
 
@@ -72,7 +72,7 @@ test "the chart tells a dive from a strike, and has a key" {
 test "a fine throw earns three stars, and leads on to the next job" {
   tab = open_tab("/")
   helpers.throw_and_skip(tab, 53, 77, 25)
-  expect tab.attribute(css(".report .stars"), "aria-label") == "3 stars"
+  expect helpers.stars(tab) == "3 stars"
   tab.click("Next job")
   expect tab.is_visible("The School Run") and tab.count(css(".report")) == 0
   expect tab.is_focused(role(:button, "Throw"))
@@ -100,7 +100,7 @@ test "on every job, the report is in the sky above the truck" {
   expect Job.all.all(job => spot_for(job.site()) == :top_left)
 }
 
-test "on a maker's site, it keeps clear of the tall props" {
+test "on a maker's site, the report keeps clear of the tall props" {
   places = each("4", "4 16", "6.6").words().list()
   tab = open_tab("/")
   tab.resize(940, 600)

@@ -34,7 +34,7 @@ test "the notice that says to press Throw doesn't cover it" {
   expect not tab.bounding_box(css(".toast")).overlaps(tab.bounding_box(css("#throw")))
 }
 
-test "that notice goes as soon as the throw is made, however that's done" {
+test "the notice of a friend's throw goes as soon as the throw is made, however that's done" {
   tab = open_tab("/?throw=barrows_60_100_60")
   expect helpers.readings(tab) == ["60°", "100%", "60°/s right"]
   expect tab.has_text(css(".toast"), "Press Throw")

@@ -11,8 +11,8 @@ test "Yours starts as The Garden Path with no goals, and a throw there sets them
   expect tab.count(css("[aria-selected=true] .stars")) == 0
 
   throw_and_skip(tab, 53, 77, 25)
-  expect tab.texts(css(".report dd.total")) == ["6.44 m"] and tab.is_visible("99% dry")
-  expect tab.attribute(css(".report .stars"), "aria-label") == "3 stars"
+  expect helpers.score(tab) == ["99% dry", "6.44 m"]
+  expect helpers.stars(tab) == "3 stars"
   expect goals(tab) == ["★ 60%", "★★ 80%", "★★★ 99%", "Best 99%"] and not tab.is_visible("Next job")
 
   tab.reload()

@@ -38,7 +38,7 @@ test "only a best that beats the par is passed on in its place" {
   ) == par
 }
 
-test "a tie doesn't beat it" {
+test "a best that only ties with the par isn't passed on" {
   bare = Plan { from: 400, to: 1250, pieces: [], wind: 0, slant: 0, generations: 1 }
   (par, equal) = (Throw.nearest(45, 65, 0), Throw.nearest(45, 64, 0))
   expect score(bare, 45, 64, 0) == score(bare, 45, 65, 0)

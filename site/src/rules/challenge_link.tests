@@ -17,7 +17,7 @@ pub fn short_posts(count: Size) -> List<(Int, Int)> {
   List.filled_by(count, i => (1500 + 20 * i, 100))
 }
 
-test "the sample is what's written for the ticket's site" {
+test "the sample is what's written for the site with the lamp and the barrow" {
   challenge =
     Challenge.of(allowed(lamp_and_barrow), Throw.nearest(50, 80, 0)) else panic("it scores 79%")
   expect write(challenge) == seal(sample) and parse(seal(sample)) == challenge

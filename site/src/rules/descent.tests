@@ -8,37 +8,37 @@ fn rest(poses: [Pose]) -> Pose { poses.last() else panic("there are no poses") }
 
 fn handle(poses: [Pose]) -> Vector { rest(poses).place(shape.handle_offset(100.0)) }
 
-test "in still air it comes straight down, and stands on its handle" {
+test "in still air an open umbrella comes straight down, and stands on its handle" {
   poses = drift(start, still, 100.0, 0.0, [])
   expect rest(poses).hub.x == 500.0
   expect 0.0 < handle(poses).y < 4.0
 }
 
-test "the wind carries it for as long as it falls" {
+test "the wind carries an open umbrella for as long as it falls" {
   // It falls 400 cm at 200 a second, so a wind of half that speed moves it by 200.
   expect rest(drift(start, still, 100.0, 100.0, [])).hub.x.is_near(700.0, 3.0)
   expect rest(drift(start, still, 100.0, -100.0, [])).hub.x.is_near(300.0, 3.0)
 }
 
-test "it perches on a barrow" {
+test "an open umbrella perches on a barrow" {
   poses = drift(start, still, 100.0, 0.0, [Block { left: 445.0, right: 555.0, top: 75.0 }])
   expect 75.0 < handle(poses).y < 79.0
 }
 
-test "blown against a post, it slides down to the ground on the near side" {
+test "blown against a post, an open umbrella slides down to the ground on the near side" {
   poses = drift(start, still, 100.0, 100.0, [Block { left: 600.0, right: 616.0, top: 500.0 }])
   expect 585.0 < rest(poses).hub.x < 600.0
   expect handle(poses).y < 4.0
 }
 
-test "one that slides down a post on its side lands on its rim" {
+test "an open umbrella that slides down a post on its side lands on its rim" {
   on_its_side = Pose { ..start, tilt: 90.0 }
   post = Block { left: 500.01, right: 516.0, top: 500.0 }
   landed = rest(drift(on_its_side, still, 100.0, 100.0, [post]))
   expect landed.tilt == 90.0 and 50.0 < landed.hub.y < 54.0
 }
 
-test "however it opens beside a post, its shaft doesn't swing into it" (seed: u32) {
+test "however an umbrella opens beside a post, its shaft doesn't swing into it" (seed: u32) {
   var rng = random.new(seed)
   for _ in 0..40 {
     opened = Pose { ..start, tilt: F64(rng.between(-230, 230)) }
@@ -52,12 +52,12 @@ test "however it opens beside a post, its shaft doesn't swing into it" (seed: u3
   }
 }
 
-test "spin leaves it leaning the same way" {
+test "spin leaves an open umbrella leaning the same way" {
   expect rest(drift(start, Launch { ..still, spin: 60.0 }, 100.0, 0.0, [])).tilt > 10.0
   expect rest(drift(start, Launch { ..still, spin: -60.0 }, 100.0, 0.0, [])).tilt < -10.0
 }
 
-test "a struck one bounces back, and ends up lying on the ground" {
+test "a struck umbrella bounces back, and ends up lying on the ground" {
   lying = rest(tumble(start, Launch { ..still, velocity: Vector { x: 400.0 } }, []))
   expect lying.hub.x < 500.0 and lying.hub.y < 13.0
   expect lying.tilt.is_near(90.0, 2.0)

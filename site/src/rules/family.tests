@@ -73,7 +73,10 @@ fn stays_out_of(member: Umbrella, blocks: [Block]) -> Bool {
   true
 }
 
-test "each opens at its highest, passes through nothing, and soon rests" (throw: Throw, wind: i8) {
+test "each umbrella opens at its highest, passes through nothing, and soon rests" (
+  throw: Throw,
+  wind: i8,
+) {
   site = cluttered(3, wind)
   family = Family(site, throw)
   expect family.rest_tick() < 20 * 60
@@ -94,7 +97,10 @@ test "an umbrella that opens at speed doesn't cut the corner of a sign" {
   }
 }
 
-test "in the chart, each has a seat of its own below its parent's" (job: Job, throw: Throw) {
+test "in the chart, each umbrella has a seat of its own below its parent's" (
+  job: Job,
+  throw: Throw,
+) {
   family = Family(job.site(), throw)
   seats = family.seats()
   expect Set.of(seats).size == family.members.size and seats[0] == 1
@@ -105,7 +111,7 @@ test "in the chart, each has a seat of its own below its parent's" (job: Job, th
   }
 }
 
-test "one whose hub clears a lamp, but whose shaft doesn't, stays shut and releases none" {
+test "an umbrella whose hub clears a lamp, but whose shaft doesn't, stays shut and releases none" {
   // Its hub would pass just over the lamp's head, and its shaft through it.
   passing = Family(Job.lamp.site(), Throw { angle: 47, strength: 83, spin: 25 })
   expect passing.members.map(member => member.climb.opens) == [false]

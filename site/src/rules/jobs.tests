@@ -15,7 +15,7 @@ test "any throw on any job comes to rest within twenty seconds" (job: Job, attem
   expect Outcome(job.site(), attempt).family.rest_tick() < 20 * 60
 }
 
-test "so do the most extreme throws" {
+test "the most extreme throws come to rest within twenty seconds on every job" {
   attempt = throw(each(10, 85), each(20, 100), each(-120, 0, 120))
   for job in Job.all {
     expect Outcome(job.site(), attempt).family.rest_tick() < 20 * 60

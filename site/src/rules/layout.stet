@@ -92,7 +92,7 @@ pub fn Plan.fault(self) -> Fault? {
   none
 }
 
-// The limits as the ticket gives them, with none of the constants above.
+// The limits as README.md gives them, with none of the constants above.
 spec fn keeps_the_limits(plan: Plan) -> Bool {
   400 <= plan.from
     and plan.from + 300 <= plan.to <= 1650

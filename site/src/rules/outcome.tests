@@ -55,7 +55,10 @@ test "on every job, the dry centimeters are those that no drop reaches" (job: Jo
   expect_drops_to_agree(job.site(), throw)
 }
 
-test "and so they are on any allowed site" (seed: u32, throw: Throw) {
+test "on any allowed site, the dry centimeters are those that no drop reaches" (
+  seed: u32,
+  throw: Throw,
+) {
   expect_drops_to_agree(samples.layout_from(seed).site(), throw)
 }
 

@@ -54,11 +54,14 @@ fn expect_sound_flights(site: Site, throw: Throw) {
   }
 }
 
-test "each keeps out of the props, and comes to rest on something" (job: Job, throw: Throw) {
+test "each umbrella keeps out of the props, and comes to rest on something" (
+  job: Job,
+  throw: Throw,
+) {
   expect_sound_flights(job.site(), throw)
 }
 
-test "so do those of throws that graze a lamp, land on a rim, or cover the path" {
+test "umbrellas that graze a lamp, land on a rim or cover the path keep out of the props, and rest" {
   expect_sound_flights(Job.avenue.site(), Throw { angle: 16, strength: 81, spin: -102 })
   expect_sound_flights(Job.lamp.site(), Throw { angle: 22, strength: 62, spin: -75 })
   expect_sound_flights(Job.detour.site(), Throw { angle: 36, strength: 89, spin: 114 })
@@ -100,12 +103,15 @@ fn expect_fair_strikes(site: Site, throw: Throw) {
   }
 }
 
-test "a shut one is stopped just when any part of it touches something" (job: Job, throw: Throw) {
+test "a shut umbrella is stopped just when any part of it touches something" (
+  job: Job,
+  throw: Throw,
+) {
   expect_fair_strikes(job.site(), throw)
 }
 
 // A generated throw seldom comes close to a prop.
-test "so are those of a fan of throws at the tallest props" {
+test "in a fan of throws at the tallest props, a shut umbrella is stopped just when it touches" {
   job = each(Job.lamp, :seaside, :detour, :avenue, :mile)
   for angle in 15..70 by 4 {
     for strength in 60..=100 by 10 {
@@ -116,7 +122,7 @@ test "so are those of a fan of throws at the tallest props" {
   }
 }
 
-test "one that slides off a lamp on its side doesn't swing its handle through the pole" {
+test "an umbrella that slides off a lamp on its side doesn't swing its handle through the pole" {
   blocks = Job.avenue.site().blocks()
   first = Family(Job.avenue.site(), Throw { angle: 53, strength: 62, spin: -120 }).members[0]
   expect first.climb.opens
@@ -133,7 +139,7 @@ fn expect_the_rules_to_hold(site: Site, throw: Throw) {
   expect Family(site, throw).rest_tick() < 20 * 60
 }
 
-test "all that holds in a thicket by the truck, and in a cage of lamps, in the strongest winds" {
+test "in a thicket or a cage of lamps, in the strongest winds, umbrellas strike and rest fairly" {
   thicket: List<Piece> = [lamp(400, 250), post(420, 650), sign(500, 650)]
   cage = List.filled_by(8, i => lamp(500 + 120 * i, 650 - 30 * (i % 2)))
   plan = Plan {
@@ -155,6 +161,9 @@ test "all that holds in a thicket by the truck, and in a cage of lamps, in the s
   }
 }
 
-test "and on any allowed site, where they soon rest too" (seed: u32, throw: Throw) {
+test "on any allowed site, umbrellas strike fairly, keep out of the props and soon rest" (
+  seed: u32,
+  throw: Throw,
+) {
   expect_the_rules_to_hold(samples.layout_from(seed).site(), throw)
 }

@@ -6,7 +6,7 @@ import ../rules/geometry { Vector }
 
 with test_tabs
 
-test "dragging chooses where it opens, and stops when the pointer is let go" {
+test "dragging chooses where the umbrella opens, and stops when the pointer is let go" {
   tab = open_tab("/")
   mouse = Pointer { tab }
   tab.type("Spin", "10")
@@ -72,7 +72,7 @@ test "the camera pulls back for a high throw, and returns" {
   expect not is_zoomed_out(tab)
 }
 
-test "a finger aims too" {
+test "a finger's drag aims the throw" {
   tab = open_on(touch_screen)
   finger = Pointer { tab, is_finger: true }
   finger.press_on_site(500.0, 600.0)

@@ -3,7 +3,7 @@ import ../helpers
 
 with test_tabs
 
-test "the right edge counts the open ones that rest beyond it, but not before they land" {
+test "the right edge counts the open umbrellas that rest beyond it, but not before they land" {
   tab = open_tab("/?throw=barrows_60_100_60")
   tab.click("Throw")
   expect tab.count(css(".strays")) == 0
@@ -17,7 +17,7 @@ test "the right edge counts the open ones that rest beyond it, but not before th
   expect tab.count(css(".member.open")) == 7 and tab.count(css(".strays")) == 0
 }
 
-test "the left edge counts those that the wind has blown back" {
+test "the left edge counts the open umbrellas that the wind has blown back" {
   tab = open_tab("/")
   helpers.choose_job(tab, 4)
   helpers.throw_and_skip(tab, 85, 100, 0)

@@ -3,7 +3,7 @@ import ../helpers { figures }
 
 with test_tabs
 
-test "the star of one that hit the sign is on the sign, and another's is on the ground" {
+test "the star of an umbrella that hit the sign is on the sign, and another's is on the ground" {
   tab = open_tab("/")
   helpers.choose_job(tab, 5)
   helpers.throw_and_skip(tab, 60, 100, 60)
