@@ -21,6 +21,26 @@ test "a double click on a prop's ✕ removes just that prop" {
   expect props(tab) == left
 }
 
+test "three quick taps on a prop's ✕ remove just that prop" {
+  tab = open_editor(:job_8, device: phone)
+  before = props(tab)
+  (finger, spot) = (Pointer { tab, is_finger: true }, spot_on(tab, "Remove Post 2"))
+  for _ in 0..3 {
+    finger.click(spot)
+    wait(200ms)
+  }
+
+  expect props(tab).size == 4 and props(tab) == [before[0]] + before[2..]
+}
+
+test "a double click on Add adds just one prop" {
+  tab = open_editor(:garden)
+  before = props(tab)
+  tab.double_click("Add")
+  expect props(tab) == before + ["barrow translate(960 0)"]
+    and tab.value("Barrow 3 place") == "9.60"
+}
+
 test "two clicks on a ✕ that are a second apart remove two props" {
   tab = open_editor(:job_8)
   (pointer, spot) = (Pointer { tab, is_finger: each(false, true) }, spot_on(tab, "Remove Post 2"))

@@ -137,3 +137,23 @@ test "choosing another tab ends the editing" {
   helpers.choose_job(tab, 1)
   expect tab.is_visible("Throw") and not tab.is_visible("Done")
 }
+
+test "a field that's left empty gets its number back, with no reason, and leaves the best" {
+  tab = open_tab("/")
+  helpers.choose_yours(tab)
+  throw_and_skip(tab, 53, 77, 25)
+  tab.click("Edit")
+  tab.type("Path to, m", "")
+  tab.press("tab")
+  expect tab.value("Path to, m") == "12.70" and helpers.refusal(tab) == ""
+  expect tab.count(css(".toast, [role=alert]:not(:empty)")) == 0 and goals(tab).last() == "Best 99%"
+}
+
+test "Enter on a prop's ✕ leaves the focus on the next one's, where it works again at once" {
+  tab = open_editor(:job_8)
+  before = site(tab)
+  tab.press_in("Remove Post 2", "enter")
+  expect site(tab) == before[..6] + before[7..] and tab.is_focused("Remove Sign 2")
+  tab.press("enter")
+  expect site(tab) == before[..6] + before[8..]
+}

@@ -10,6 +10,15 @@ test "the sliders show the aim" {
   expect helpers.readings(tab) == ["85°", "20%", "120°/s left"]
 }
 
+test "each slider runs between the limits of a throw" {
+  tab = open_tab("/")
+  ends = ["Angle", "Strength", "Spin"].map(slider => {
+    "{tab.attribute(slider, "min") else ""} to {tab.attribute(slider, "max") else ""}"
+  })
+
+  expect ends == ["10 to 85", "20 to 100", "-120 to 120"]
+}
+
 test "a thrown umbrella opens at the top and releases two, and so on" {
   tab = open_tab("/")
   tab.click("Throw")

@@ -187,15 +187,20 @@ test "if the maker's best has spin, the par that's sent is their best without, o
   expect stars(friend) == "3 stars"
 }
 
+const saved_layout = `"layout":{"plan":{"from":600,"to":1400,"pieces":[{"kind":"barrow","x":800,"height":0},{"kind":"lamp","x":1200,"height":500}],"wind":-50,"slant":40,"generations":4}}`
+
 test "what was saved before there was No spin still opens, and its best can be sent with No spin" {
-  layout = `"layout":{"plan":{"from":600,"to":1400,"pieces":[{"kind":"barrow","x":800,"height":0},{"kind":"lamp","x":1200,"height":500}],"wind":-50,"slant":40,"generations":4}}`
   tab = open_tab("/")
-  tab.store(:local, "your-site", `{` + layout + `,"best":{"angle":45,"strength":65,"spin":0}}`)
+  tab.store(
+    :local,
+    "your-site",
+    `{` + saved_layout + `,"best":{"angle":45,"strength":65,"spin":0}}`,
+  )
   tab.store(
     :local,
     "challenge",
     `{"card":{`
-      + layout
+      + saved_layout
       + `,"best":{"angle":50,"strength":80,"spin":25}},"par":{"angle":50,"strength":80,"spin":0}}`,
   )
   tab.reload()
@@ -208,6 +213,23 @@ test "what was saved before there was No spin still opens, and its best can be s
   throw_and_skip(tab, 50, 80, 25)
   tab.click("No spin")
   expect share(tab) == no_spin_link(45, 65)
+}
+
+test "the best without spin is saved as runner_up, which is what browsers already hold" {
+  card = `{`
+    + saved_layout
+    + `,"best":{"angle":50,"strength":80,"spin":25},"runner_up":{"angle":45,"strength":65,"spin":0}}`
+  maker = open_maker()
+  throw_and_skip(maker, 45, 65, 0)
+  throw_and_skip(maker, 50, 80, 25)
+  expect maker.stored(:local, "your-site") == card
+
+  tab = open_tab("/", browser: "returning")
+  tab.store(:local, "your-site", card)
+  tab.reload()
+  choose_yours(tab)
+  tab.click("No spin")
+  expect share(tab, within: ".briefing") == no_spin_link(45, 65)
 }
 
 test "the help explains No spin" {

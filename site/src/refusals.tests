@@ -128,3 +128,27 @@ test "on a wide screen, a notice covers nothing in the editor" {
   notice = tab.bounding_box(css(".toast"))
   expect not tab.bounding_boxes(css(".edit-panel, .stage")).any(it => it.overlaps(notice))
 }
+
+test "three numbers that are refused in a row get a notice each, for five seconds" {
+  tab = open_editor(:garden)
+  before = site(tab)
+  for (field, text) in [("Path to, m", "17"), ("Generations", "9"), ("Wind, m/s", "3")] {
+    helpers.enter(tab, field, text)
+  }
+
+  tab.click("Done")
+  reasons = [
+    path_reason,
+    "There are one to five generations.",
+    "Wind is up to 1 m/s either way, in steps of 0.05.",
+  ]
+
+  for pause in [0s, 4s] {
+    wait(pause)
+    expect tab.count(css(".toast")) == 3
+    expect reasons.all(reason => tab.count(css(".toast", showing: reason)) == 1)
+  }
+
+  wait(2s)
+  expect tab.count(css(".toast")) == 0 and site(tab) == before
+}

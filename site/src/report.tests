@@ -113,3 +113,40 @@ test "on a maker's site, the report keeps clear of the tall props" {
   expect lamps.size == places.size
   expect not lamps.any(lamp => lamp.overlaps(tab.bounding_box(css(".report"))))
 }
+
+test "the first game in README.md comes out as it's shown there" {
+  tab = open_tab("/")
+  expect helpers.readings(tab) == ["45°", "65%", "none"]
+  tab.click("Throw")
+  expect becomes_true(15s, () => tab.count(css(".report")) == 1)
+  expect helpers.score(tab) == ["70% dry", "4.61 m"] and helpers.stars(tab) == "1 star"
+  expect tab.texts(css(".report dd")) == ["8.59 m", "2.39 m", "1.59 m", "4.61 m"]
+  tab.click("Hint")
+  expect helpers.readings(tab) == ["53°", "65%", "25°/s right"]
+  tab.type("Strength", "77")
+  tab.click("Throw")
+  tab.click("Skip")
+  expect helpers.score(tab) == ["99% dry", "6.44 m"] and helpers.stars(tab) == "3 stars"
+}
+
+test "the foreman names umbrellas that never opened, or else overlaps, if they did the most harm" {
+  tab = open_tab("/")
+  helpers.throw_and_skip(tab, 45, 65, 60)
+  expect tab.is_visible("4 of 7 opened, sheltering") and helpers.score(tab)[0] == "25% dry"
+  expect tab.texts(css(".remark")) == ["“Too many never opened. Mind where you fling them.”"]
+  helpers.throw_and_skip(tab, 53, 70, 25)
+  expect helpers.score(tab)[0] == "77% dry"
+  expect tab.texts(css(".report dd"))[1..3] == ["1.23 m", "2.09 m"]
+  expect tab.texts(css(".remark")) == ["“They're huddling. Spread them out more.”"]
+}
+
+test "a path that's wholly dry moves the foreman, and makes 100% the last goal" {
+  tab = helpers.open_editor(:garden)
+  helpers.enter(tab, "Path from, m", "7.00")
+  helpers.enter(tab, "Path to, m", "12.00")
+  tab.click("Done")
+  helpers.throw_and_skip(tab, 53, 77, 25)
+  expect helpers.score(tab) == ["100% dry", "5.00 m"]
+  expect tab.texts(css(".remark")) == ["“Not one drop. I may cry.”"]
+  expect helpers.goals(tab) == ["★ 60%", "★★ 80%", "★★★ 100%", "Best 100%"]
+}
