@@ -2,8 +2,10 @@
 import icons { Icon }
 import ./editor
 import ./game
+import ./refusals
 import ./rules/editing { Setting }
 import ./rules/layout { Kind, Piece }
+import ./scene/knob_drag
 
 // Meters, or meters a second. Its units are the rules' centimeters.
 type Meters = Decimal(2)
@@ -19,7 +21,7 @@ pub view EditPanel() {
   <section class="edit-panel" aria-label="Edit your site">
     <div class="bar">
       <p class="refusal" role="alert">
-        if editor.refusal is some(fault) { {editor.reason(fault)} }
+        if knob_drag.shown_fault is some(fault) { {refusals.reason(fault)} }
       </p>
       <button class="primary" autofocus on.click={game.stop_editing()}>"Done"</button>
     </div>
@@ -35,19 +37,19 @@ pub view EditPanel() {
       <div class="prop headings" aria-hidden="true">
         <span>"Prop"</span><span>"Place, m"</span><span>"Height, m"</span>
       </div>
-      for at, piece in editor.shown_plan.pieces key at { <PropRow at={at} piece={piece}/> }
+      for at, piece in knob_drag.shown_plan.pieces key at { <PropRow at={at} piece={piece}/> }
       <NewProp/>
     </div>
   </section>
 }
 
-// A field moves on as soon as it's typed in. If it waited for the press that enters it, the notice
-// could come up over that press's button, and take the click.
+// An earlier refusal is announced as soon as a field is typed in. If that waited for the press that
+// enters it, the notice could come up over that press's button, and take the click.
 view MetersField(setting: Setting, ...input) {
   <input
     type="number"
-    value={Meters.units(setting.value_in(editor.shown_plan))}
-    on.beforeinput={editor.move_on_to(setting)}
+    value={Meters.units(setting.value_in(knob_drag.shown_plan))}
+    on.beforeinput={refusals.announce_unless_retried(:field(setting))}
     on.change={editor.set(setting, value.units)}
     ...
   />
@@ -56,8 +58,8 @@ view MetersField(setting: Setting, ...input) {
 view WholeField(setting: Setting, ...input) {
   <input
     type="number"
-    value={setting.value_in(editor.shown_plan)}
-    on.beforeinput={editor.move_on_to(setting)}
+    value={setting.value_in(knob_drag.shown_plan)}
+    on.beforeinput={refusals.announce_unless_retried(:field(setting))}
     on.change={editor.set(setting, value)}
     ...
   />
@@ -76,7 +78,7 @@ view PropRow(at: Size, piece: Piece) {
       class="ghost"
       aria-label="Remove {name}"
       data-stands-for="{piece.kind.name} at {piece.x}, {piece.height} high"
-      on.click={editor.propose(editing.removed(editor.plan, at))}
+      on.click={editor.propose(editing.removed(editor.plan, at), :button)}
     >
       <Icon name={icons.x}/>
     </button>
@@ -91,8 +93,8 @@ view NewProp() {
   live place = @typed_place else editing.roomiest_place(editor.plan, @kind, @height)
 
   fn add() {
-    editor.propose(editing.added(editor.plan, @kind, @place, @height))
-    if editor.refusal is none { @typed_place = none }
+    editor.propose(editing.added(editor.plan, @kind, @place, @height), :button)
+    if knob_drag.shown_fault is none { @typed_place = none }
   }
 
   <form class="prop" on.submit={add()}>

@@ -1,8 +1,8 @@
 // The keyboard's shortcuts. The arrows are left to the sliders and the tabs.
 import widgets/shortcuts { Command, Listener }
-import ./editor
 import ./game
 import ./rules/throw { Throw }
+import ./scene/knob_drag
 
 pub type Move = throw | nudge(angle: Int, strength: Int, spin: Int)
 
@@ -20,7 +20,7 @@ var listener = Listener()
 
 pub fn press(event: KeyEvent) {
   if game.is_editing {
-    if event.key == "Escape" { editor.cancel_drag() }
+    if event.key == "Escape" { knob_drag.cancel() }
     return
   }
 

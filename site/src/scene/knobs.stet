@@ -1,45 +1,14 @@
-// The knobs that a site is laid out by, and the pointer that drags them.
-import ../editor
+// The knobs that a site is laid out by.
 import ../format { point }
-import ../rules/geometry { Vector }
 import ../rules/layout
-import ./camera
 import ./grips { Grip }
+import ./knob_drag
 import ./props { PropPicture }
 
-// These are in pixels, since a finger is the same size however small the picture is.
-const knob_radius = 11.0
-const reach = 18.0
-const slack = 5.0
-
-fn site_point(event: PointerEvent) -> Vector {
-  camera.site_point(event.x, event.y, event.width, 1.0)
-}
-
-fn centimeters(pixels: F64, event: PointerEvent) -> F64 { pixels * camera.width / event.width }
-
-pub fn press(event: PointerEvent) {
-  // A second finger is the start of a pinch.
-  if editor.drag is not none { return editor.cancel_drag() }
-  if event.button != 0 { return }
-  at = site_point(event)
-  grip = grips.nearest_to(
-    at,
-    editor.plan,
-    centimeters(knob_radius, event),
-    centimeters(reach, event),
-  ) else return
-  editor.grab(event.id, grip, at)
-}
-
-pub fn follow(event: PointerEvent) {
-  editor.drag_to(event.id, site_point(event), centimeters(slack, event))
-}
-
 pub view Knobs() {
-  plan = editor.shown_plan
-  held = editor.drag?.grip.setting
-  is_refused = held is not none and editor.refusal is not none
+  plan = knob_drag.shown_plan
+  held = knob_drag.held_setting
+  is_refused = held is not none and knob_drag.shown_fault is not none
 
   <g class="knobs">
     <Track grip={grips.wind} most={layout.strongest_wind} name="Wind"/>

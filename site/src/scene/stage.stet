@@ -1,13 +1,13 @@
 // The picture of the site, in which the aim can be dragged.
 import page
 import ../double_clicks
-import ../editor
 import ../game
 import ../rules/jobs { Job }
 import ../rules/throw { Throw }
 import ./backdrop { Backdrop }
 import ./camera
 import ./clouds { Clouds }
+import ./knob_drag
 import ./knobs { Knobs }
 import ./props { Concrete, PropPicture, Thrower, Windsock }
 import ./rainfall { Damage, Rain, Ruler }
@@ -28,7 +28,11 @@ pub data Heights { page: F64, briefing: F64 }
 
 var heights_at_press: Heights? = none
 
-pub live held_heights = if @drag is none and editor.drag is none { none } else { @heights_at_press }
+pub live held_heights = if @drag is none and knob_drag.held_setting is none {
+  none
+} else {
+  @heights_at_press
+}
 
 fn measure_heights() -> Heights? {
   (whole, briefing) = (try page.rect("main"), try page.rect(".briefing"))
@@ -54,7 +58,7 @@ fn height_to_show() -> F64 {
 
 fn start_drag(event: PointerEvent) {
   @heights_at_press = measure_heights()
-  if game.is_editing { return knobs.press(event) }
+  if game.is_editing { return knob_drag.press(event) }
   if event.button != 0 or game.is_playing { return }
 
   // A second finger takes over the first one's drag, so that a pinch leaves the aim as it was.
@@ -65,13 +69,13 @@ fn start_drag(event: PointerEvent) {
 // A slow double click isn't known for one until its second press has begun a drag.
 fn undo_stray_press() {
   if not double_clicks.is_stray { return }
-  editor.cancel_drag()
+  knob_drag.cancel()
   if @drag is some(held) { game.go_back_to(held.before) }
   @drag = none
 }
 
 fn follow_drag(event: PointerEvent) {
-  if game.is_editing { return knobs.follow(event) }
+  if game.is_editing { return knob_drag.follow(event) }
   if @drag?.pointer != event.id or game.is_playing { return }
   target = camera.site_point(event.x, event.y, event.width, @zoom)
   game.set_aim(Throw.opening_at(target, game.aim.spin))
@@ -79,7 +83,7 @@ fn follow_drag(event: PointerEvent) {
 
 fn end_drag(event: PointerEvent, is_canceled: Bool) {
   if game.is_editing {
-    return if is_canceled { editor.cancel_drag() } else { editor.let_go(event.id) }
+    return if is_canceled { knob_drag.cancel() } else { knob_drag.let_go(event) }
   }
 
   held = @drag else return
@@ -109,7 +113,7 @@ pub view Stage() {
     >
       <Clouds
         key={game.selected}
-        slant={editor.shown_site.slant}
+        slant={knob_drag.shown_site.slant}
         is_overhead={game.phase is not :aiming | :editing}
       />
       <g class="world" style.scale={@zoom} style.transform-origin="{camera.middle}px 0">
@@ -127,7 +131,7 @@ pub view Stage() {
 }
 
 view Ground() {
-  <Concrete path={editor.shown_site.path}/>
+  <Concrete path={knob_drag.shown_site.path}/>
   if game.outcome is some(outcome) {
     if game.is_wet {
       <Damage outcome={outcome} is_falling={game.phase == :raining}/>
@@ -136,8 +140,8 @@ view Ground() {
       <Ruler path={outcome.site.path} dry={outcome.dry_stretches()}/>
     }
   }
-  <Windsock wind={editor.shown_site.wind}/>
-  for i, prop in editor.shown_site.props key i { <PropPicture prop={prop}/> }
+  <Windsock wind={knob_drag.shown_site.wind}/>
+  for i, prop in knob_drag.shown_site.props key i { <PropPicture prop={prop}/> }
   if game.phase == :aiming {
     <Sights site={game.site} aim={game.aim} has_tip={not game.has_aimed and game.outcome is none}/>
     <UmbrellaPicture generation={1} pose={game.aim.launch().pose_at(0)} openness={0.0}/>
