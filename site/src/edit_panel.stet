@@ -17,6 +17,13 @@ table title(kind: Kind) -> Str {
   :sign   => "Sign"
 }
 
+table step_of(setting: Setting) -> Str {
+  :generations => "1"
+  :wind        => "0.05"
+  :slant       => "5"
+  else         => "0.1"
+}
+
 pub view EditPanel() {
   <section class="edit-panel" aria-label="Edit your site">
     <div class="bar">
@@ -26,11 +33,11 @@ pub view EditPanel() {
       <button class="primary" autofocus on.click={game.stop_editing()}>"Done"</button>
     </div>
     <div class="settings">
-      <label>"Path from, m" <MetersField setting={:path_from} step="0.1"/></label>
-      <label>"Path to, m" <MetersField setting={:path_to} step="0.1"/></label>
-      <label>"Generations" <WholeField setting={:generations} step="1"/></label>
-      <label>"Wind, m/s" <MetersField setting={:wind} step="0.05"/></label>
-      <label>"Rain, cm/m" <WholeField setting={:slant} step="5"/></label>
+      <label>"Path from, m" <Field setting={:path_from}/></label>
+      <label>"Path to, m" <Field setting={:path_to}/></label>
+      <label>"Generations" <Field setting={:generations}/></label>
+      <label>"Wind, m/s" <Field setting={:wind}/></label>
+      <label>"Rain, cm/m" <Field setting={:slant}/></label>
       <small>"Wind and rain below 0 go to the left."</small>
     </div>
     <div class="props" tabindex="-1">
@@ -43,24 +50,31 @@ pub view EditPanel() {
   </section>
 }
 
-// An earlier refusal is announced as soon as a field is typed in. If that waited for the press that
-// enters it, the notice could come up over that press's button, and take the click.
-view MetersField(setting: Setting, ...input) {
-  <input
-    type="number"
-    value={Meters.units(setting.value_in(knob_drag.shown_plan))}
-    on.beforeinput={refusals.announce_unless_retried(:field(setting))}
-    on.change={editor.set(setting, value.units)}
-    ...
-  />
+// The field for one of the plan's numbers. It needs a name unless it's inside a label.
+view Field(setting: Setting, name: Str? = none) {
+  number = setting.value_in(knob_drag.shown_plan)
+
+  // An input reads its text by its value's type, which can't be a parameter.
+  if setting is :generations | :slant {
+    <Input setting={setting} name={name} value={number} on.change={editor.set(setting, value)}/>
+  } else {
+    <Input
+      setting={setting}
+      name={name}
+      value={Meters.units(number)}
+      on.change={editor.set(setting, value.units)}
+    />
+  }
 }
 
-view WholeField(setting: Setting, ...input) {
+// An earlier refusal is announced as soon as a field is typed in. If that waited for the press that
+// enters it, the notice could come up over that press's button, and take the click.
+view Input(setting: Setting, name: Str?, ...input) {
   <input
     type="number"
-    value={setting.value_in(knob_drag.shown_plan)}
+    step={step_of(setting)}
+    aria-label={name}
     on.beforeinput={refusals.announce_unless_retried(:field(setting))}
-    on.change={editor.set(setting, value)}
     ...
   />
 }
@@ -70,9 +84,9 @@ view PropRow(at: Size, piece: Piece) {
 
   <div class="prop">
     <span>{name}</span>
-    <MetersField setting={:place(at)} step="0.1" aria-label="{name} place"/>
+    <Field setting={:place(at)} name="{name} place"/>
     if piece.kind != :barrow {
-      <MetersField setting={:height(at)} step="0.1" aria-label="{name} height"/>
+      <Field setting={:height(at)} name="{name} height"/>
     }
     <button
       class="ghost"
