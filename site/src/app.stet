@@ -7,6 +7,7 @@ import ./controls { Controls }
 import ./edit_panel { EditPanel }
 import ./editor
 import ./game
+import ./held_heights
 import ./help { Help }
 import ./job_bar { Briefing, Goals, JobTabs }
 import ./keys
@@ -30,14 +31,14 @@ claim never uses yours.change_to except [editor.propose]
 claim before progress.record_job(job, outcome) { identical(outcome.site, job.site()) }
 
 view Page() {
-  <main style.min-height="{stage.held_heights?.page else 0.0}px" on.keydown={keys.press(event)}>
+  <main style.min-height="{held_heights.whole_page else 0.0}px" on.keydown={keys.press(event)}>
     <header class="masthead">
       <h1>"Umbrellas " <span>"All the Way Down"</span></h1>
       <JobTabs/>
       <div class="tools"><SoundButton/><Help/></div>
     </header>
     <tabs.Panel id="jobs" class="job" class.editing={game.is_editing}>
-      <Briefing height={stage.held_heights?.briefing}/>
+      <Briefing height={held_heights.briefing}/>
       <Stage/>
       <Goals/>
       if game.is_editing { <EditPanel/> } else { <Controls/> }

@@ -18,6 +18,7 @@ data KnobDrag { pointer: Int, grip: Grip, start: Vector, wanted: Plan, has_moved
 
 var drag: KnobDrag? = none
 
+pub live is_held = @drag is not none
 pub live held_setting = @drag?.grip.setting
 
 // The plan, its fault and the site, as they would be if any drag were let go now.
