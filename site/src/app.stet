@@ -11,6 +11,7 @@ import ./held_heights
 import ./help { Help }
 import ./job_bar { Briefing, Goals, JobTabs }
 import ./keys
+import ./presses  // Nothing calls it, but its task listens from the start.
 import ./progress
 import ./report { Report }
 import ./scene/stage { Stage }

@@ -1,6 +1,5 @@
 // The sliders that aim a throw, and the button that makes it.
 import icons { Icon }
-import ./double_clicks
 import ./game
 import ./rules/throw { Throw }
 
@@ -39,7 +38,6 @@ pub view Controls() {
       class.primary={not game.is_playing}
       autofocus
       data-stands-for={if game.is_playing { "skip" } else { "throw" }}
-      on.click={ignore_second_click(event)}
     >
       if game.is_playing {
         <Icon name={icons.fast_forward}/>
@@ -50,12 +48,6 @@ pub view Controls() {
       }
     </button>
   </form>
-}
-
-// A mouse's run of clicks counts once, however long it goes on. Taps are left to double_clicks,
-// since each browser has its own idea of which ones make a run.
-fn ignore_second_click(event: PointerEvent) {
-  if double_clicks.is_mouse and event.click_count > 1 { event.prevent_default() }
 }
 
 view Slider(

@@ -19,5 +19,8 @@ pub live briefing = @held?.briefing
 pub fn measure() { @at_press = current() }
 
 fn current() -> Heights? {
-  Heights { whole_page: try page.rect("main")?.height, briefing: try page.rect(".briefing")?.height }
+  Heights {
+    whole_page: try page.rect("main")?.height,
+    briefing: try page.rect(".briefing")?.height,
+  }
 }

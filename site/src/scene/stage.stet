@@ -1,5 +1,4 @@
 // The picture of the site, which hands its pointers to drags.stet.
-import ../double_clicks
 import ../game
 import ../rules/jobs { Job }
 import ./aim_drag
@@ -38,7 +37,6 @@ pub view Stage() {
       aria-label="The building site"
       data-stands-for="zoom {@zoom}"
       on.pointerdown={drags.press(event, @zoom)}
-      on.mousedown={if double_clicks.is_stray { drags.cancel() }}
       on.pointermove={drags.follow(event)}
       on.pointerup={drags.let_go(event)}
       on.pointercancel={drags.lose(event)}
