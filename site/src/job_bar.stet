@@ -17,7 +17,6 @@ pub view JobTabs() {
     on.select={game.choose_tab(value)}
   >
     view label(tab) {
-      standing = game.shown_standing(tab)
       match tab {
         :job(job) => <span class="job-number">
           <span class="sr-only">"Job "</span>"{job.number()}"
@@ -26,7 +25,7 @@ pub view JobTabs() {
         :challenge => <span class="tab-name">"Challenge"</span>
       }
       <span class="job-stars">
-        if standing.stars_for(standing.best_percent else 0) is some(count) {
+        if game.shown_standing(tab).best_stars() is some(count) {
           <Stars count={count}/>
         }
       </span>

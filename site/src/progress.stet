@@ -22,9 +22,9 @@ live percents =
 
 fn best_throw(job: Job) -> Throw? { @saved.value.throws.get(job.name) }
 
-fn stars(job: Job) -> Int { job.stars_for(@percents[Int(job)] else 0) }
-
-pub fn first_job_without_stars() -> Job { Job.all.first_where(job => stars(job) == 0) else :garden }
+pub fn first_job_without_stars() -> Job {
+  Job.all.first_where(job => standing(:job(job)).best_stars() == 0) else :garden
+}
 
 pub live tabs: List<Tab> = Job.all.map(job => Tab.job(job))
   + if received.challenge is none { [Tab.yours] } else { [Tab.yours, Tab.challenge] }
@@ -42,7 +42,10 @@ pub fn layout_of(tab: Tab) -> Layout {
 // How the player is doing on a tab. The hint is a throw that meets all the goals.
 pub data Standing { best: Throw?, best_percent: Int?, goals: Goals?, hint: Throw? }
 
+// These are none where there are no goals.
 pub fn Standing.stars_for(self, percent: Int) -> Int? { goals.stars_for(try @goals, percent) }
+
+pub fn Standing.best_stars(self) -> Int? { @stars_for(@best_percent else 0) }
 
 pub fn standing(tab: Tab) -> Standing {
   match tab {

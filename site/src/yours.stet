@@ -1,6 +1,5 @@
 // The player's own site and its best throw, which the browser keeps apart from everything else.
 import storage
-import ./rules/challenge { Challenge }
 import ./rules/jobs { Job }
 import ./rules/layout { Layout }
 import ./rules/outcome { Outcome }
@@ -10,19 +9,17 @@ live saved = storage.slot("your-site", Scorecard { layout: Job.garden.layout() }
 
 pub live card = @saved.value
 pub live best_percent = @card.best_percent()
-
-// The best throw is the par, if it's good enough.
-pub live challenge = if @card.best is some(best) { Challenge.of(@card.layout, best) } else { none }
+pub live challenge = @card.challenge()
 
 // The checkbox isn't part of the site, so it outlasts every change to that.
 live no_spin = storage.slot("share-no-spin", false)
 
 pub live shares_no_spin = @no_spin.value
 
-pub live challenge_to_share = if @card.best_for(@shares_no_spin) is some(best) {
-  Challenge.of(@card.layout, best, is_no_spin: @shares_no_spin)
+pub live challenge_to_share = if @shares_no_spin {
+  @card.challenge(is_no_spin: true)
 } else {
-  none
+  @challenge
 }
 
 pub fn set_shares_no_spin(is_ticked: Bool) { @no_spin.set(is_ticked) }

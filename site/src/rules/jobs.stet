@@ -1,4 +1,4 @@
-// The eight jobs, and the stars that a throw earns on each.
+// The eight jobs, each with its site and its goals.
 import ./goals { Goals }
 import ./ground { Site }
 import ./layout { Layout, Piece, Plan, barrow, lamp, post, sign }
@@ -74,12 +74,3 @@ fn Job.clutter(self) -> List<Piece> {
 pub fn Job.number(self) -> Int { Int(self) + 1 }
 
 pub fn Job.next(self) -> Job? { Job.all.get(Int(self) + 1) }
-
-pub fn Job.stars_for(self, percent: Int) -> Int {
-  claim 0 <= result <= 3
-  claim (result >= 1) == (percent >= @goals.0)
-  claim (result >= 2) == (percent >= @goals.1)
-  claim (result == 3) == (percent >= @goals.2)
-
-  goals.stars_for(@goals, percent)
-}

@@ -2,13 +2,14 @@ import ./outcome { Outcome }
 
 test "the foreman's throw earns three stars on every job" {
   for job in Job.all {
-    expect job.stars_for(Outcome(job.site(), job.foreman_throw).percent()) == 3
+    expect goals.stars_for(job.goals, Outcome(job.site(), job.foreman_throw).percent()) == 3
   }
 }
 
 test "a star is earned by meeting its goal exactly" {
   percents = [0, 54, 55, 74, 75, 91, 92, 100]
-  expect percents.map(percent => Job.garden.stars_for(percent)) == [0, 0, 1, 1, 2, 2, 3, 3]
+  expect percents.map(percent => goals.stars_for(Job.garden.goals, percent))
+    == [0, 0, 1, 1, 2, 2, 3, 3]
 }
 
 test "any throw on any job comes to rest within twenty seconds" (job: Job, attempt: Throw) {
