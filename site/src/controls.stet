@@ -10,24 +10,24 @@ pub view Controls() {
     <Slider
       label="Angle"
       reading="{aim.angle}°"
-      low={10}
-      high={85}
+      low={throw.lowest_angle}
+      high={throw.highest_angle}
       setting={aim.angle}
       on.slide={game.set_aim(Throw.nearest(value, aim.strength, aim.spin))}
     />
     <Slider
       label="Strength"
       reading="{aim.strength}%"
-      low={20}
-      high={100}
+      low={throw.least_strength}
+      high={throw.full_strength}
       setting={aim.strength}
       on.slide={game.set_aim(Throw.nearest(aim.angle, value, aim.spin))}
     />
     <Slider
       label="Spin"
       reading={spin_reading(aim.spin)}
-      low={-120}
-      high={120}
+      low={-throw.fastest_spin}
+      high={throw.fastest_spin}
       setting={aim.spin}
       disabled={game.is_no_spin}
       on.slide={game.set_aim(Throw.nearest(aim.angle, aim.strength, value))}

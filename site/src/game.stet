@@ -150,7 +150,7 @@ action play() {
   }
 
   @phase = :raining
-  sound.patter()
+  sound.patter(downpour)
   await sleep(downpour)
   finish()
 }

@@ -74,8 +74,14 @@ pub fn reason(broken: Fault) -> Text {
     :touches_truck(kind) => "The {kind.name} would touch the truck."
     :props_touch(one, other) if one == other => "Two {one.name}s would touch."
     :props_touch(one, other) => "The {one.name} and the {other.name} would touch."
-    :wind => "Wind is up to 1 m/s either way, in steps of 0.05."
-    :slant => "Rain slants up to 75 cm a meter either way, in steps of 5."
+    :wind => {
+      (most, step) = (F64(layout.strongest_wind) / 100.0, F64(layout.weather_step) / 100.0)
+      "Wind is up to {most} m/s either way, in steps of {step}."
+    }
+    :slant => {
+      (most, step) = (layout.steepest_slant, layout.weather_step)
+      "Rain slants up to {most} cm a meter either way, in steps of {step}."
+    }
     :generations => "There are one to five generations."
   }
 }

@@ -48,10 +48,14 @@ pub fn fates(family: Family, after: Int, until: Int) {
   }
 }
 
-pub fn patter() {
+// The drops' pitches lie between these, in hertz.
+const lowest_drop = 900
+const highest_drop = 3100
+
+pub fn patter(downpour: Duration) {
   for _ in 0..90 {
-    frequency = F64(900 + Random.below(2200))
-    note(frequency, frequency / 2.0, 0.03, 0.025, delay: F64(Random.below(2200)) / 1000.0)
+    frequency = F64(lowest_drop + Random.below(highest_drop - lowest_drop))
+    note(frequency, frequency / 2.0, 0.03, 0.025, delay: F64(Random.below(downpour.ms())) / 1000.0)
   }
 }
 

@@ -5,13 +5,18 @@ import ./ground { hand }
 import ./launch { Launch, gravity }
 
 // Degrees above level.
-pub type Angle = Int where 10 <= it <= 85
+pub const lowest_angle = 10
+pub const highest_angle = 85
+pub type Angle = Int where lowest_angle <= it <= highest_angle
 
 // A percentage of the hardest throw.
-pub type Strength = Int where 20 <= it <= 100
+pub const least_strength = 20
+pub const full_strength = 100
+pub type Strength = Int where least_strength <= it <= full_strength
 
 // Degrees a second, clockwise.
-pub type Spin = Int where -120 <= it <= 120
+pub const fastest_spin = 120
+pub type Spin = Int where -fastest_spin <= it <= fastest_spin
 
 const hardest_speed = 1150.0
 
@@ -35,9 +40,9 @@ pub fn Throw.as_allowed(self, is_no_spin: Bool) -> Throw {
 // The allowed throw that's nearest to these numbers.
 pub fn Throw.nearest(angle: Int, strength: Int, spin: Int) -> Throw {
   Throw {
-    angle: angle.clamp(10, 85),
-    strength: strength.clamp(20, 100),
-    spin: spin.clamp(-120, 120),
+    angle: angle.clamp(lowest_angle, highest_angle),
+    strength: strength.clamp(least_strength, full_strength),
+    spin: spin.clamp(-fastest_spin, fastest_spin),
   }
 }
 
@@ -46,12 +51,14 @@ pub fn Throw.opening_at(target: Vector, spin: Spin) -> Throw {
   reach = target - hand
 
   // The top of a parabola is half as high as the point that it set out toward.
-  angle = (2.0 * max(reach.y, 0.0)).atan2(reach.x).to_degrees().round().to_int_clamped(10, 85)
+  degrees = (2.0 * max(reach.y, 0.0)).atan2(reach.x).to_degrees()
+  angle = degrees.round().to_int_clamped(lowest_angle, highest_angle)
   (sin, cos) = (F64(angle).to_radians().sin(), F64(angle).to_radians().cos())
 
   // At one angle the tops all lie on a line, at a distance that goes as the square of the speed.
   line = Vector { x: sin * cos, y: sin * sin / 2.0 } / gravity
   squared_speed = max(0.0, reach.x * line.x + reach.y * line.y) / line.length().powi(2)
-  strength = (squared_speed.sqrt() / hardest_speed * 100.0).round().to_int_clamped(20, 100)
+  percent = squared_speed.sqrt() / hardest_speed * 100.0
+  strength = percent.round().to_int_clamped(least_strength, full_strength)
   Throw { angle, strength, spin }
 }
