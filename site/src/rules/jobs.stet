@@ -1,7 +1,7 @@
 // The eight jobs, each with its site and its goals.
 import ./goals { Goals }
 import ./ground { Site }
-import ./layout { Layout, Piece, Plan, barrow, lamp, post, sign }
+import ./layout { Layout, Plan, barrow, lamp, post, sign }
 import ./throw { Throw }
 
 // The goals are the percentages of the path to keep dry for one, two and three stars. They come
@@ -39,35 +39,74 @@ pub fn Job.site(self) -> Site {
   @layout().site()
 }
 
-pub fn Job.layout(self) -> Layout {
-  (from, to, wind, slant, generations) = match self {
-    :garden => (620, 1270, 0, 20, 3)
-    :school => (500, 1500, 20, 30, 4)
-    :lamp => (480, 1430, -15, -25, 4)
-    :seaside => (450, 1400, -75, -50, 4)
-    :barrows => (560, 1560, 60, 75, 4)
-    :detour => (520, 1470, 25, 30, 4)
-    :avenue => (500, 1500, -30, -35, 4)
-    :mile => (400, 1650, 35, 45, 5)
-  }
+pub fn Job.layout(self) -> Layout { Layout.of(@plan()) else panic("a job breaks the limits") }
 
-  Layout.of(Plan { from, to, pieces: @clutter(), wind, slant, generations })
-    else panic("a job breaks the limits")
-}
-
-fn Job.clutter(self) -> List<Piece> {
+fn Job.plan(self) -> Plan {
   match self {
-    :garden => [post(520, 130), barrow(1400)]
-    :school => [barrow(760), post(1130, 170), barrow(1380)]
-    :lamp => [lamp(700, 520), barrow(1050), post(1480, 150)]
-    :seaside => [post(640, 240), post(900, 280), barrow(1080), post(1260, 240)]
-    :barrows => [barrow(640), barrow(860), barrow(1080), barrow(1300), sign(1500, 330)]
-    :detour => [sign(620, 400), barrow(880), lamp(1120, 640), post(1380, 200)]
-    :avenue => [lamp(760, 600), barrow(900), lamp(1060, 600), lamp(1360, 600)]
-    :mile => [
-      barrow(560), post(780, 220), sign(1010, 360), barrow(1240),
-      lamp(1500, 620),
-    ]
+    :garden => Plan {
+      from: 620,
+      to: 1270,
+      pieces: [post(520, 130), barrow(1400)],
+      wind: 0,
+      slant: 20,
+      generations: 3,
+    }
+    :school => Plan {
+      from: 500,
+      to: 1500,
+      pieces: [barrow(760), post(1130, 170), barrow(1380)],
+      wind: 20,
+      slant: 30,
+      generations: 4,
+    }
+    :lamp => Plan {
+      from: 480,
+      to: 1430,
+      pieces: [lamp(700, 520), barrow(1050), post(1480, 150)],
+      wind: -15,
+      slant: -25,
+      generations: 4,
+    }
+    :seaside => Plan {
+      from: 450,
+      to: 1400,
+      pieces: [post(640, 240), post(900, 280), barrow(1080), post(1260, 240)],
+      wind: -75,
+      slant: -50,
+      generations: 4,
+    }
+    :barrows => Plan {
+      from: 560,
+      to: 1560,
+      pieces: [barrow(640), barrow(860), barrow(1080), barrow(1300), sign(1500, 330)],
+      wind: 60,
+      slant: 75,
+      generations: 4,
+    }
+    :detour => Plan {
+      from: 520,
+      to: 1470,
+      pieces: [sign(620, 400), barrow(880), lamp(1120, 640), post(1380, 200)],
+      wind: 25,
+      slant: 30,
+      generations: 4,
+    }
+    :avenue => Plan {
+      from: 500,
+      to: 1500,
+      pieces: [lamp(760, 600), barrow(900), lamp(1060, 600), lamp(1360, 600)],
+      wind: -30,
+      slant: -35,
+      generations: 4,
+    }
+    :mile => Plan {
+      from: 400,
+      to: 1650,
+      pieces: [barrow(560), post(780, 220), sign(1010, 360), barrow(1240), lamp(1500, 620)],
+      wind: 35,
+      slant: 45,
+      generations: 5,
+    }
   }
 }
 
