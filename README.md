@@ -168,9 +168,10 @@ the pocks are only tested.
 
 **Sites and bests.** A site is allowed just when it keeps the limits above. On Yours or a challenge,
 a throw replaces the best just when it's a better one on the same site, and a new site keeps the
-best only if it's the same. The best without spin follows those rules too, and no throw with spin
-changes it. Which parts of a prop are solid, whether two props touch, whether two sites are the
-same, and that a flight's path, props and weather match the site's numbers are only tested.
+best only if it's the same. The best that counts under No spin has no spin, is replaced by a better
+throw without any, is never changed by one with some, and goes with its site. Which parts of a prop
+are solid, whether two props touch, whether two sites are the same, and that a flight's path, props
+and weather match the site's numbers are only tested.
 
 **Challenges.** A throw is a par just when it scores 20% or more and, on a no-spin challenge, has no
 spin. It sets the goals given above, so every par earns three stars, and 0% earns none. No spin
